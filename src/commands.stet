@@ -1,0 +1,21 @@
+// Carries out a request on the State, and returns the reply. Nothing here waits.
+import ./protocol { Command, Query }
+import ./replies
+import ./state { State }
+
+// If this fails, the caller has to discard its edits.
+pub fn run(edit state: State, command: Command) -> Text {
+  match command {
+    :save_recipe(name, recipe) => state.save_recipe(name, recipe)
+    :delete_recipe(name) => state.delete_recipe(name)
+  }
+
+  "OK"
+}
+
+pub fn answer(state: State, query: Query) -> Text {
+  match query {
+    :recipe(name) => replies.recipe(state.recipe(name))
+    :recipes => replies.listing(state.recipes.all().keys().map(name => "{name}"))
+  }
+}

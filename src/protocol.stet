@@ -1,0 +1,68 @@
+// Parses a line into a request. README.md lists the commands.
+import ./materials { Material }
+import ./recipes { Cutoff, Recipe, RecipeName, Step }
+import ./refusal { Refusal }
+import ./units { Percent, Reflectance, Wavelength }
+
+pub type Request = query(Query) | command(Command)
+
+pub type Query = recipe(name: RecipeName) | recipes
+
+pub type Command = save_recipe(name: RecipeName, recipe: Recipe) | delete_recipe(name: RecipeName)
+
+pub fn parse(line: [u8]) -> Request {
+  text = (line.utf8() else fail Refusal.unknown).lower_ascii()
+  words = text.words().list()
+  match words[..] {
+    ["recipes"] => :query(:recipes)
+    ["recipe", name] => :query(:recipe(parse_name(name)))
+    ["recipe", name, ..] => :command(:save_recipe(parse_name(name), parse_recipe(words[2..])))
+    ["delete", "recipe", name] => :command(:delete_recipe(parse_name(name)))
+    [word, ..] if is_command(word) => fail Refusal.arguments
+    else => fail Refusal.unknown
+  }
+}
+
+fn is_command(word: Str) -> Bool { word is "recipe" | "recipes" | "delete" }
+
+fn parse_name(word: Str) -> RecipeName { RecipeName.of(word) else fail Refusal.bad_name }
+
+fn parse_recipe(words: [Str]) -> Recipe {
+  text = words.join(" ")
+  var steps = List<Step>()
+  for step in text.split(',') { steps.push(parse_step(step.words().list())) }
+
+  if steps.size > recipes.max_layers { fail Refusal.too_many_layers }
+  Recipe { steps }
+}
+
+fn parse_step(words: [Str]) -> Step {
+  [material, wavelength, ..] = words else fail Refusal.arguments
+  Step {
+    material: parse_material(material),
+    wavelength: parse_wavelength(wavelength),
+    cutoff: parse_cutoff(words[2..]),
+  }
+}
+
+fn parse_material(word: Str) -> Material { Material.from_name(word) else fail Refusal.bad_material }
+
+fn parse_wavelength(word: Str) -> Wavelength {
+  nanometers = word.parse_digits(10) else fail Refusal.bad_wavelength
+  Wavelength.of(nanometers) else fail Refusal.bad_wavelength
+}
+
+fn parse_cutoff(words: [Str]) -> Cutoff {
+  match words {
+    ["max"] => :max
+    ["min"] => :min
+    ["rise", level] => :rise(parse_level(level))
+    ["fall", level] => :fall(parse_level(level))
+    else => fail Refusal.bad_cutoff
+  }
+}
+
+fn parse_level(word: Str) -> Reflectance {
+  percent = Percent.read(word) else fail Refusal.bad_level
+  Reflectance.of(percent) else fail Refusal.bad_level
+}

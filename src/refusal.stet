@@ -1,0 +1,14 @@
+// Why a command was refused. The client gets "ERR", the case's name and its explanation.
+
+pub table Refusal | explanation: Str {
+  unknown         | "there's no such command"
+  arguments       | "the command doesn't take those arguments"
+  bad_name        | "a name is 1 to 32 letters, digits or hyphens"
+  bad_material    | "the materials are mgf2, sio2, al2o3, zro2 and tio2"
+  bad_wavelength  | "a wavelength is a whole number of nanometers from 380 to 780"
+  bad_cutoff      | "a cutoff is max, min, rise PERCENT or fall PERCENT"
+  bad_level       | "a level is a percentage from 0 to 100, with at most four decimal places"
+  too_many_layers | "a coating has at most 100 layers"
+  missing         | "there's no such record"
+  full            | "there's no room for another record, so DELETE one"
+}

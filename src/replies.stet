@@ -1,0 +1,25 @@
+// The text of each reply, without its last newline.
+import ./recipes { Recipe, Step }
+import ./refusal { Refusal }
+
+pub fn refused(reason: Refusal) -> Text { "ERR {reason.name} {reason.explanation}" }
+
+pub fn listing(lines: [Text]) -> Text {
+  var reply = "OK {lines.size}"
+  for line in lines { reply.add("\n{line}") }
+  reply
+}
+
+pub fn recipe(saved: Recipe) -> Text { listing(saved.steps.map(step => step_text(step))) }
+
+// Writes a step as a command gives it.
+fn step_text(step: Step) -> Text {
+  cutoff: Text = match step.cutoff {
+    :max => "max"
+    :min => "min"
+    :rise(level) => "rise {level}"
+    :fall(level) => "fall {level}"
+  }
+
+  "{step.material.name} {step.wavelength} {cutoff}"
+}

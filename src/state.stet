@@ -1,0 +1,37 @@
+// The stored data, and the rules that every change to it has to follow.
+import server/saved_state
+import server/store
+import ./recipes { Recipe, RecipeName }
+import ./refusal { Refusal }
+
+const max_recipes = 1_000
+
+pub type State {
+  pub readonly recipes: store.Table<RecipeName, Recipe> = store.Table(max_rows: max_recipes),
+}
+
+pub State is store.Tables
+
+pub const database = saved_state.Database<State>.new()
+
+pub State is saved_state.Stored {
+  fn rules(_before: State, _after: State, edit _tx: saved_state.Tx) {}
+}
+
+pub fn State.new() -> State { State {} }
+
+// ## Recipes
+
+pub fn State.recipe(self, name: RecipeName) -> Recipe {
+  @recipes.get(name) else fail Refusal.missing
+}
+
+pub fn State.save_recipe(edit self, name: RecipeName, take recipe: Recipe) {
+  if @recipes.size() >= max_recipes and not @recipes.has(name) { fail Refusal.full }
+  @recipes.put(name, recipe)
+}
+
+pub fn State.delete_recipe(edit self, name: RecipeName) {
+  if not @recipes.has(name) { fail Refusal.missing }
+  @recipes.remove(name)
+}

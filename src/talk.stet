@@ -1,0 +1,57 @@
+// Handles one connection. A command gets its reply only once it's safely on disk, and a query sees
+// only what's on disk.
+import error
+import net
+import server/listener
+import server/rules
+import ./commands
+import ./protocol
+import ./refusal { Refusal }
+import ./replies
+import ./state { database }
+
+const max_line_size = 4_096  // The longest recipe fits.
+
+pub const options: listener.Options = listener.Options {
+  idle_timeout: 1h,
+  request_read_timeout: 60s,
+  shutdown_timeout: 4s,
+}
+
+pub fn handle_connection(edit connection: listener.Connection) {
+  loop {
+    connection.mark_idle()  // A shutdown doesn't wait for a connection that is between requests.
+    line = connection.read_line(max_line_size)
+    if line.trim().is_empty() { continue }
+
+    reply = respond(line) catch e {
+      match e {
+        // The client may be speaking another protocol, so its later lines mustn't run as commands.
+        Refusal(:unknown) => return connection.send("{replies.refused(:unknown)}\n")
+        Refusal(reason) => replies.refused(reason)
+        error.Error(failure) => {
+          Log.line("can't save a command: {failure}")
+          return connection.send("ERR down the command may not have been saved\n")
+        }
+      }
+    }
+
+    connection.send("{reply}\n")
+  }
+}
+
+fn respond(line: [u8]) -> Text {
+  match protocol.parse(line) {
+    :query(query) => commands.answer(database.state(), query)
+    :command(command) =>
+      database.change(rules.no_caller(), (state, _) => commands.run(edit state, command))
+  }
+}
+
+pub fn send_goodbye(socket: net.Conn, reason: listener.EndReason) {
+  match reason {
+    :too_long => _ = Net.write(socket, "ERR too_long a line has at most {max_line_size} bytes\n")
+    :full => _ = Net.write(socket, "ERR crowded there are too many connections\n")
+    :draining | :idle | :stopped(_) | :closed | :aborted => {}
+  }
+}

@@ -1,0 +1,6 @@
+// The quantities that several modules share. They're exact, so that rules about them can be proved.
+
+pub type Wavelength = Int where 380 <= it <= 780  // Visible light, in nanometers.
+
+pub type Percent = Decimal(4)
+pub type Reflectance = Percent where 0 <= it <= 100
