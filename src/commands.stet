@@ -6,6 +6,7 @@ import ./state { State }
 // If this fails, the caller has to discard its edits.
 pub fn run(edit state: State, command: Command) -> Text {
   match command {
+    :set_valve(valve) => state.vessel.set_valve(valve)
     :save_recipe(name, recipe) => state.save_recipe(name, recipe)
     :delete_recipe(name) => state.delete_recipe(name)
   }
@@ -15,6 +16,7 @@ pub fn run(edit state: State, command: Command) -> Text {
 
 pub fn answer(state: State, query: Query) -> Text {
   match query {
+    :status => "OK {replies.status(state.vessel)}"
     :recipe(name) => replies.recipe(state.recipe(name))
     :recipes => replies.listing(state.recipes.all().keys().map(name => "{name}"))
   }

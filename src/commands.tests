@@ -12,7 +12,35 @@ fn respond(edit state: State, line: Str) -> Text {
   match protocol.parse(line) {
     :query(query) => answer(state, query)
     :command(command) => run(edit state, command)
+    :wait => {
+      while not state.is_settled() { state.advance(1) }
+      answer(state, :status)
+    }
   }
+}
+
+test "the chamber is pumped down, loses its vacuum when it's sealed, and is vented" {
+  var state = State.new()
+  expect send(edit state, "STATUS") == "OK valve=venting pressure=101325.000000 vacuum=poor"
+  expect state.is_at_rest()
+
+  expect send(edit state, "PUMP") == "OK"
+  state.advance(3_000)
+  expect send(edit state, "STATUS").contains("vacuum=poor")
+  expect send(edit state, "WAIT").contains("vacuum=good")
+  state.advance(1_000)
+  expect send(edit state, "STATUS").contains("pressure=0.000200") and state.is_at_rest()
+
+  expect send(edit state, "SEAL") == "OK"
+  state.advance(96)
+  expect send(edit state, "STATUS").contains("pressure=0.005000 vacuum=good")
+  state.advance(1)
+  expect send(edit state, "STATUS").contains("pressure=0.005050 vacuum=poor")
+  state.advance(20_000)
+  expect send(edit state, "STATUS").contains("pressure=1.000000") and state.is_at_rest()
+
+  expect send(edit state, "VENT") == "OK"
+  expect send(edit state, "WAIT").contains("valve=venting pressure=101325.000000")
 }
 
 test "a recipe is saved, replaced, listed and deleted" {

@@ -1,4 +1,4 @@
-// chamber --port N [--data DIR]
+// chamber --port N [--data DIR] [--speed N]
 //
 // A simulated vacuum chamber that coats lenses. README.md lists the commands.
 import cli
@@ -7,12 +7,14 @@ import system
 import tasks
 import server/listener
 import server/saved_state
+import ./clock
 import ./state { database }
 import ./talk
 
 data Options is cli.Cli {
-  port: net.Port,   // where to listen, on this machine
-  data: cli.File?,  // the folder that holds the chamber's state (data by default)
+  port: net.Port,          // where to listen, on this machine
+  data: cli.File?,         // the folder that holds the chamber's state (data by default)
+  speed: clock.Speed = 1,  // how many times faster than real time the chamber runs
 }
 
 fn serve(options: Options) {
@@ -23,6 +25,7 @@ fn serve(options: Options) {
     port => Console.line("listening on 127.0.0.1:{port}"),
     connection => talk.handle_connection(edit connection),
     talk.send_goodbye,
+    background: () => clock.run(options.speed),
   )
   if not has_listened { tasks.quit(1) }
 }

@@ -1,9 +1,11 @@
 // These tests run the real main on a simulated network, disk and clock.
-import server/scenarios { power_loss, set_disk_fault, start, write_bytes }
+import server/scenarios { checkpoint, power_loss, send_sigterm, set_disk_fault, start, write_bytes }
 
 with scenarios
 
-fn with_server(scenario: fn()) { scenarios.run(main, settings: ["--port", "8090"], scenario) }
+fn with_server(scenario: fn()) {
+  scenarios.run(main, settings: ["--port", "8090", "--speed", "100"], scenario)
+}
 
 // Sends a request on the named connection, which stays open. Returns the reply, which is empty if
 // there wasn't one.
@@ -37,5 +39,26 @@ test "a command that can't be saved isn't confirmed" {
     expect send("first", "RECIPE single mgf2 550 min").starts_with("ERR down ")
     set_disk_fault(:ok)
     expect send("second", "RECIPES") == "OK 0"
+  })
+}
+
+test "WAIT holds back the commands after it until the chamber has settled" {
+  with_server(() => {
+    expect send("engineer", "PUMP\nWAIT\nSEAL") == "OK"
+    expect send("visitor", "STATUS").contains("valve=pumping")
+
+    reply = send("engineer", "")
+    expect reply.starts_with("OK valve=pumping") and reply.contains("vacuum=good")
+    expect reply.ends_with("\nOK")
+  })
+}
+
+test "a shutdown isn't held up by a client that waits" {
+  with_server(() => {
+    expect send("engineer", "PUMP\nWAIT") == "OK"
+    since = checkpoint()
+    send_sigterm()
+    expect since.exit_codes() == [0]
+    expect checkpoint().at - since.at < 1_500
   })
 }

@@ -3,17 +3,26 @@ import ./materials { Material }
 import ./recipes { Cutoff, Recipe, RecipeName, Step }
 import ./refusal { Refusal }
 import ./units { Percent, Reflectance, Wavelength }
+import ./vessel { Valve }
 
-pub type Request = query(Query) | command(Command)
+pub type Request = query(Query) | command(Command) | wait
 
-pub type Query = recipe(name: RecipeName) | recipes
+pub type Query = status | recipe(name: RecipeName) | recipes
 
-pub type Command = save_recipe(name: RecipeName, recipe: Recipe) | delete_recipe(name: RecipeName)
+pub type Command =
+  | set_valve(Valve)
+  | save_recipe(name: RecipeName, recipe: Recipe)
+  | delete_recipe(name: RecipeName)
 
 pub fn parse(line: [u8]) -> Request {
   text = (line.utf8() else fail Refusal.unknown).lower_ascii()
   words = text.words().list()
   match words[..] {
+    ["status"] => :query(:status)
+    ["wait"] => :wait
+    ["pump"] => :command(:set_valve(:pumping))
+    ["seal"] => :command(:set_valve(:sealed))
+    ["vent"] => :command(:set_valve(:venting))
     ["recipes"] => :query(:recipes)
     ["recipe", name] => :query(:recipe(parse_name(name)))
     ["recipe", name, ..] => :command(:save_recipe(parse_name(name), parse_recipe(words[2..])))
@@ -23,7 +32,9 @@ pub fn parse(line: [u8]) -> Request {
   }
 }
 
-fn is_command(word: Str) -> Bool { word is "recipe" | "recipes" | "delete" }
+fn is_command(word: Str) -> Bool {
+  word is "status" | "wait" | "pump" | "seal" | "vent" | "recipe" | "recipes" | "delete"
+}
 
 fn parse_name(word: Str) -> RecipeName { RecipeName.of(word) else fail Refusal.bad_name }
 

@@ -1,6 +1,7 @@
 // The text of each reply, without its last newline.
 import ./recipes { Recipe, Step }
 import ./refusal { Refusal }
+import ./vessel { Vessel }
 
 pub fn refused(reason: Refusal) -> Text { "ERR {reason.name} {reason.explanation}" }
 
@@ -8,6 +9,11 @@ pub fn listing(lines: [Text]) -> Text {
   var reply = "OK {lines.size}"
   for line in lines { reply.add("\n{line}") }
   reply
+}
+
+pub fn status(vessel: Vessel) -> Text {
+  vacuum = if vessel.has_good_vacuum() { "good" } else { "poor" }
+  "valve={vessel.valve.name} pressure={vessel.pressure} vacuum={vacuum}"
 }
 
 pub fn recipe(saved: Recipe) -> Text { listing(saved.steps.map(step => step_text(step))) }

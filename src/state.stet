@@ -3,10 +3,12 @@ import server/saved_state
 import server/store
 import ./recipes { Recipe, RecipeName }
 import ./refusal { Refusal }
+import ./vessel { Vessel }
 
 const max_recipes = 1_000
 
 pub type State {
+  pub vessel: Vessel = Vessel(),
   pub readonly recipes: store.Table<RecipeName, Recipe> = store.Table(max_rows: max_recipes),
 }
 
@@ -19,6 +21,22 @@ pub State is saved_state.Stored {
 }
 
 pub fn State.new() -> State { State {} }
+
+// ## Time
+
+pub fn State.advance(edit self, ticks: Int) {
+  for _ in 0..ticks { @vessel.tick() }
+}
+
+// Whether the chamber has done all that it was told to.
+pub fn State.is_settled(self) -> Bool { @vessel.is_settled() }
+
+// Whether time would change nothing, so that there's no need to save it.
+pub fn State.is_at_rest(self) -> Bool {
+  var later = copy @vessel
+  later.tick()
+  later == @vessel
+}
 
 // ## Recipes
 

@@ -24,11 +24,12 @@ pub fn handle_connection(edit connection: listener.Connection) {
     line = connection.read_line(max_line_size)
     if line.trim().is_empty() { continue }
 
-    reply = respond(line) catch e {
+    reply = respond(edit connection, line) catch e {
       match e {
         // The client may be speaking another protocol, so its later lines mustn't run as commands.
         Refusal(:unknown) => return connection.send("{replies.refused(:unknown)}\n")
         Refusal(reason) => replies.refused(reason)
+        listener.EndReason(reason) => fail reason
         error.Error(failure) => {
           Log.line("can't save a command: {failure}")
           return connection.send("ERR down the command may not have been saved\n")
@@ -40,11 +41,25 @@ pub fn handle_connection(edit connection: listener.Connection) {
   }
 }
 
-fn respond(line: [u8]) -> Text {
+fn respond(edit connection: listener.Connection, line: [u8]) -> Text {
   match protocol.parse(line) {
     :query(query) => commands.answer(database.state(), query)
     :command(command) =>
       database.change(rules.no_caller(), (state, _) => commands.run(edit state, command))
+    :wait => wait_until_settled(edit connection)
+  }
+}
+
+// Returns the status. A client that has only closed its sending side still gets it.
+fn wait_until_settled(edit connection: listener.Connection) -> Text {
+  connection.flush()
+  loop {
+    state = database.state()
+    if state.is_settled() { return commands.answer(state, :status) }
+    if listener.is_draining() { fail listener.EndReason.draining }
+
+    news = database.watch(later => later.is_settled())
+    _ = connection.wait_for(news.key, 1s, () => news.is_due())
   }
 }
 

@@ -1,0 +1,28 @@
+// Makes the chamber's time pass. Only saved time counts, so the chamber stands still while the
+// server is down or its disk is failing, and nothing that a client has seen is ever undone.
+import tasks
+import server/rules
+import ./state { database }
+
+// How many times faster than real time the chamber runs.
+pub type Speed = Int where 1 <= it <= 1_000
+
+const tick_length = 100ms
+
+// Runs until it's canceled.
+pub fn run(speed: Speed) {
+  var was_failing = false
+  while tasks.sleep(tick_length) is :woke {
+    if database.state().is_at_rest() { continue }
+    database.change(rules.no_caller(), (state, _) => state.advance(speed)) catch e {
+      if not was_failing and not tasks.is_canceled() {
+        Log.line("the chamber stands still until it can be saved: {e}")
+      }
+
+      was_failing = true
+      continue
+    }
+
+    was_failing = false
+  }
+}
