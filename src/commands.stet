@@ -7,6 +7,8 @@ import ./state { State }
 pub fn run(edit state: State, command: Command) -> Text {
   match command {
     :set_valve(valve) => state.vessel.set_valve(valve)
+    :heat(material) => state.vessel.heat(material)
+    :cool(material) => state.vessel.cool(material)
     :save_recipe(name, recipe) => state.save_recipe(name, recipe)
     :delete_recipe(name) => state.delete_recipe(name)
   }

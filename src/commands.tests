@@ -19,9 +19,14 @@ fn respond(edit state: State, line: Str) -> Text {
   }
 }
 
+fn send_all(edit state: State, lines: [Str]) {
+  for line in lines { expect send(edit state, line).starts_with("OK") }
+}
+
 test "the chamber is pumped down, loses its vacuum when it's sealed, and is vented" {
   var state = State.new()
-  expect send(edit state, "STATUS") == "OK valve=venting pressure=101325.000000 vacuum=poor"
+  expect send(edit state, "STATUS")
+    .starts_with("OK valve=venting pressure=101325.000000 vacuum=poor")
   expect state.is_at_rest()
 
   expect send(edit state, "PUMP") == "OK"
@@ -41,6 +46,37 @@ test "the chamber is pumped down, loses its vacuum when it's sealed, and is vent
 
   expect send(edit state, "VENT") == "OK"
   expect send(edit state, "WAIT").contains("valve=venting pressure=101325.000000")
+}
+
+test "a source heats only once the air is out" {
+  var state = State.new()
+  expect send(edit state, "HEAT mgf2") == "ERR air"
+  expect send(edit state, "PUMP") == "OK"
+  expect send(edit state, "HEAT mgf2") == "ERR air"
+
+  // The pressure hasn't risen yet, but it's about to.
+  send_all(edit state, ["WAIT", "VENT"])
+  expect send(edit state, "HEAT mgf2") == "ERR air"
+
+  send_all(edit state, ["PUMP", "HEAT mgf2", "HEAT zro2"])
+  expect send(edit state, "WAIT")
+    .contains("mgf2=on:1250 sio2=off:20 al2o3=off:20 zro2=on:2500 tio2=off:20")
+}
+
+test "the chamber can't be vented from when a source is turned on until it has cooled to 100 C" {
+  var state = State.new()
+  material = each(["mgf2", "sio2", "al2o3", "zro2", "tio2"])
+  send_all(edit state, ["PUMP", "WAIT", "HEAT {material}"])
+  expect send(edit state, "VENT") == "ERR hot"
+
+  send_all(edit state, ["WAIT", "COOL {material}"])
+  while not send(edit state, "STATUS").contains("{material}=off:100 ")
+      and not send(edit state, "STATUS").ends_with("{material}=off:100") {
+    expect send(edit state, "VENT") == "ERR hot"
+    state.advance(1)
+  }
+
+  expect send(edit state, "VENT") == "OK"
 }
 
 test "a recipe is saved, replaced, listed and deleted" {

@@ -11,6 +11,8 @@ pub type Query = status | recipe(name: RecipeName) | recipes
 
 pub type Command =
   | set_valve(Valve)
+  | heat(Material)
+  | cool(Material)
   | save_recipe(name: RecipeName, recipe: Recipe)
   | delete_recipe(name: RecipeName)
 
@@ -23,6 +25,8 @@ pub fn parse(line: [u8]) -> Request {
     ["pump"] => :command(:set_valve(:pumping))
     ["seal"] => :command(:set_valve(:sealed))
     ["vent"] => :command(:set_valve(:venting))
+    ["heat", material] => :command(:heat(parse_material(material)))
+    ["cool", material] => :command(:cool(parse_material(material)))
     ["recipes"] => :query(:recipes)
     ["recipe", name] => :query(:recipe(parse_name(name)))
     ["recipe", name, ..] => :command(:save_recipe(parse_name(name), parse_recipe(words[2..])))
@@ -33,7 +37,8 @@ pub fn parse(line: [u8]) -> Request {
 }
 
 fn is_command(word: Str) -> Bool {
-  word is "status" | "wait" | "pump" | "seal" | "vent" | "recipe" | "recipes" | "delete"
+  word is "status" | "wait" | "pump" | "seal" | "vent" | "heat" | "cool" | "recipe" | "recipes"
+    | "delete"
 }
 
 fn parse_name(word: Str) -> RecipeName { RecipeName.of(word) else fail Refusal.bad_name }

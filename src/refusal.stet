@@ -9,6 +9,8 @@ pub table Refusal | explanation: Str {
   bad_cutoff      | "a cutoff is max, min, rise PERCENT or fall PERCENT"
   bad_level       | "a level is a percentage from 0 to 100, with at most four decimal places"
   too_many_layers | "a coating has at most 100 layers"
+  hot             | "the chamber can't be vented while a source is on or above 100 C"
+  air             | "a source can't be heated until the pressure is down to 1 Pa"
   missing         | "there's no such record"
   full            | "there's no room for another record, so DELETE one"
 }

@@ -1,4 +1,5 @@
 // The text of each reply, without its last newline.
+import ./materials { Material }
 import ./recipes { Recipe, Step }
 import ./refusal { Refusal }
 import ./vessel { Vessel }
@@ -13,7 +14,13 @@ pub fn listing(lines: [Text]) -> Text {
 
 pub fn status(vessel: Vessel) -> Text {
   vacuum = if vessel.has_good_vacuum() { "good" } else { "poor" }
-  "valve={vessel.valve.name} pressure={vessel.pressure} vacuum={vacuum}"
+  var text = "valve={vessel.valve.name} pressure={vessel.pressure} vacuum={vacuum}"
+  for material in Material.all {
+    source = vessel.source(material)
+    text.add(" {material.name}={if source.is_on { "on" } else { "off" }}:{source.temperature}")
+  }
+
+  text
 }
 
 pub fn recipe(saved: Recipe) -> Text { listing(saved.steps.map(step => step_text(step))) }

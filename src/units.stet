@@ -1,6 +1,7 @@
 // The quantities that several modules share. They're exact, so that rules about them can be proved.
 
 pub type Wavelength = Int where 380 <= it <= 780  // Visible light, in nanometers.
+pub type Celsius = Int where 20 <= it <= 2_500
 
 pub type Percent = Decimal(4)
 pub type Reflectance = Percent where 0 <= it <= 100
