@@ -1,13 +1,27 @@
-// What the chamber can evaporate. It has one source for each material.
-import ./units { Celsius }
+// What the chamber can evaporate, and what it can coat. Nothing here absorbs light.
+import ./units { Celsius, Wavelength }
 
-// The stored sources are in this order.
-pub table Material | working_temperature: Celsius {
-  mgf2             | 1_250
-  sio2             | 1_600
-  al2o3            | 2_050
-  zro2             | 2_500
-  tio2             | 1_900
+// The coefficients of Cauchy's equation for a refractive index, with b in square micrometers.
+pub data Cauchy { a: F64, b: F64 }
+
+pub fn Cauchy.at(self, wavelength: Wavelength) -> F64 {
+  micrometers = F64(wavelength) / 1_000.0
+  @a + @b / (micrometers * micrometers)
+}
+
+// The chamber has one source for each material, and stores them in this order.
+pub table Material | working_temperature: Celsius | index: Cauchy {
+  mgf2             | 1_250                        | Cauchy { a: 1.370, b: 0.0027 }
+  sio2             | 1_600                        | Cauchy { a: 1.448, b: 0.0035 }
+  al2o3            | 2_050                        | Cauchy { a: 1.612, b: 0.0055 }
+  zro2             | 2_500                        | Cauchy { a: 2.000, b: 0.0160 }
+  tio2             | 1_900                        | Cauchy { a: 2.200, b: 0.0450 }
 }
 
 pub const material_count = Material.all.size
+
+pub table Glass | index: Cauchy {
+  silica        | Cauchy { a: 1.448, b: 0.0035 }
+  crown         | Cauchy { a: 1.5046, b: 0.0042 }
+  flint         | Cauchy { a: 1.689, b: 0.0134 }
+}

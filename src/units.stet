@@ -5,3 +5,6 @@ pub type Celsius = Int where 20 <= it <= 2_500
 
 pub type Percent = Decimal(4)
 pub type Reflectance = Percent where 0 <= it <= 100
+
+pub type Nanometers = Decimal(3)
+pub type Thickness = Nanometers where 0 <= it <= 5_000  // Of one layer.

@@ -1,0 +1,67 @@
+// How much light a stack of thin films on glass reflects, at normal incidence.
+//
+// To the light above it, a whole stack acts as one surface with a complex refractive index, called
+// its admittance. Bare glass has its own index, and each film turns the admittance of what's
+// beneath it into a new one.
+import math { tau }
+import ./materials { Glass, Material }
+import ./units { Percent, Reflectance, Thickness, Wavelength }
+
+pub data Film { material: Material, thickness: Thickness }
+
+// The first film is on the glass.
+pub data Stack { glass: Glass, films: List<Film> }
+
+// The least and the most that a stack reflects as a new film grows on it.
+pub data Swing { low: Reflectance, high: Reflectance }
+
+data Complex { real: F64, imaginary: F64 }
+
+pub fn Stack.reflectance(self, wavelength: Wavelength) -> Reflectance {
+  to_reflectance(amplitude(1.0, @admittance(wavelength)))
+}
+
+pub fn Stack.swing(self, material: Material, wavelength: Wavelength) -> Swing {
+  index = material.index.at(wavelength)
+  top = (index - 1.0) / (index + 1.0)
+  bottom = amplitude(index, @admittance(wavelength))
+
+  // The waves from the film's two faces go in and out of step as it grows.
+  Swing {
+    low: to_reflectance((top - bottom) / (1.0 - top * bottom)),
+    high: to_reflectance((top + bottom) / (1.0 + top * bottom)),
+  }
+}
+
+fn Stack.admittance(self, wavelength: Wavelength) -> Complex {
+  var below = Complex { real: @glass.index.at(wavelength), imaginary: 0.0 }
+  for film in @films {
+    index = film.material.index.at(wavelength)
+    phase = tau * index * F64(film.thickness) / F64(wavelength)
+    (sin, cos) = (phase.sin(), phase.cos())
+    below = divide(
+      Complex { real: below.real * cos, imaginary: below.imaginary * cos + index * sin },
+      Complex { real: cos - below.imaginary * sin / index, imaginary: below.real * sin / index },
+    )
+  }
+
+  below
+}
+
+fn divide(a: Complex, b: Complex) -> Complex {
+  norm = b.real * b.real + b.imaginary * b.imaginary
+  Complex {
+    real: (a.real * b.real + a.imaginary * b.imaginary) / norm,
+    imaginary: (a.imaginary * b.real - a.real * b.imaginary) / norm,
+  }
+}
+
+// The size of the wave that a surface reflects back into a medium with this index.
+fn amplitude(index: F64, surface: Complex) -> F64 {
+  (index - surface.real).hypot(surface.imaginary) / (index + surface.real).hypot(surface.imaginary)
+}
+
+fn to_reflectance(wave: F64) -> Reflectance {
+  percent = Percent.from_float(100.0 * wave * wave, :half_even) else panic("the wave is finite")
+  Reflectance.of(percent) else panic("a stack reflects no more light than it gets")
+}
