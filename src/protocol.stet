@@ -72,6 +72,7 @@ fn parse_cutoff(words: [Str]) -> Cutoff {
   match words {
     ["max"] => :max
     ["min"] => :min
+    ["hand"] => :hand
     ["rise", level] => :rise(parse_level(level))
     ["fall", level] => :fall(parse_level(level))
     else => fail Refusal.bad_cutoff

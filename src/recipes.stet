@@ -10,6 +10,7 @@ pub type Cutoff =
   | min                       // The reflection bottoms out.
   | rise(level: Reflectance)  // The reflection climbs to this level.
   | fall(level: Reflectance)  // The reflection drops to this level.
+  | hand                      // Only the engineer ends the layer.
 
 // One layer: what it's made of, the light in which the test glass is watched, and when to stop.
 pub data Step { material: Material, wavelength: Wavelength, cutoff: Cutoff }

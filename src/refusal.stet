@@ -6,11 +6,13 @@ pub table Refusal | explanation: Str {
   bad_name        | "a name is 1 to 32 letters, digits or hyphens"
   bad_material    | "the materials are mgf2, sio2, al2o3, zro2 and tio2"
   bad_wavelength  | "a wavelength is a whole number of nanometers from 380 to 780"
-  bad_cutoff      | "a cutoff is max, min, rise PERCENT or fall PERCENT"
+  bad_cutoff      | "a cutoff is max, min, rise PERCENT, fall PERCENT or hand"
   bad_level       | "a level is a percentage from 0 to 100, with at most four decimal places"
   too_many_layers | "a coating has at most 100 layers"
   hot             | "the chamber can't be vented while a source is on or above 100 C"
   air             | "a source can't be heated until the pressure is down to 1 Pa"
+  flat            | "the signal would change too little to show a turning point"
+  unreachable     | "the signal would never get clearly past that level"
   missing         | "there's no such record"
   full            | "there's no room for another record, so DELETE one"
 }

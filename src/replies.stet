@@ -32,6 +32,7 @@ fn step_text(step: Step) -> Text {
     :min => "min"
     :rise(level) => "rise {level}"
     :fall(level) => "fall {level}"
+    :hand => "hand"
   }
 
   "{step.material.name} {step.wavelength} {cutoff}"
