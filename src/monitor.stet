@@ -30,39 +30,36 @@ pub fn Monitor.new(signal: Reflectance) -> Monitor {
   Monitor { latest: signal, lowest: signal, highest: signal }
 }
 
-// Takes the next reading, and returns whether it ends the layer.
-pub fn Monitor.observe(edit self, cutoff: Cutoff, signal: Reflectance) -> Bool {
+// Whether the next reading ends the layer.
+pub fn Monitor.is_due(self, cutoff: Cutoff, signal: Reflectance) -> Bool {
   // **Cutoff.** A level ends the layer at the reading that reaches it from the chosen side.
-  claim if cutoff is :rise(level) { result == (old @latest < level and signal >= level) }
-  claim if cutoff is :fall(level) { result == (old @latest > level and signal <= level) }
+  claim if cutoff is :rise(level) { result == (@latest < level and signal >= level) }
+  claim if cutoff is :fall(level) { result == (@latest > level and signal <= level) }
 
   // A turning point ends it at the first reading that turns back.
-  claim if cutoff is :max {
-    result == (signal < old @latest and old @latest >= old @lowest + 0.01)
-  }
+  claim if cutoff is :max { result == (signal < @latest and @latest >= @lowest + 0.01) }
 
-  claim if cutoff is :min {
-    result == (signal > old @latest and old @latest <= old @highest - 0.01)
-  }
+  claim if cutoff is :min { result == (signal > @latest and @latest <= @highest - 0.01) }
 
   // A signal that stands still ends nothing, and a layer that's to be ended by hand is left alone.
-  claim if signal == old @latest or cutoff is :hand { not result }
+  claim if signal == @latest or cutoff is :hand { not result }
 
-  claim @latest == signal
-  claim @lowest == min(old @lowest, signal) and @highest == max(old @highest, signal)
-
-  is_due = match cutoff {
+  match cutoff {
     :max => signal < @latest and @latest - @lowest >= min_approach
     :min => signal > @latest and @highest - @latest >= min_approach
     :rise(level) => @latest < level <= signal
     :fall(level) => @latest > level >= signal
     :hand => false
   }
+}
+
+pub fn Monitor.record(edit self, signal: Reflectance) {
+  claim @latest == signal
+  claim @lowest == min(old @lowest, signal) and @highest == max(old @highest, signal)
 
   @latest = signal
   @lowest = min(@lowest, signal)
   @highest = max(@highest, signal)
-  is_due
 }
 
 // Refuses a cutoff that might never come, before the layer can spoil the lenses.

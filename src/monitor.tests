@@ -2,7 +2,8 @@
 fn cut_at(cutoff: Cutoff, readings: [Reflectance]) -> Int? {
   var monitor = Monitor(readings[0])
   for at in 1..readings.size {
-    if monitor.observe(cutoff, readings[at]) { return at }
+    if monitor.is_due(cutoff, readings[at]) { return at }
+    monitor.record(readings[at])
   }
 
   none

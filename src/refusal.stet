@@ -11,6 +11,8 @@ pub table Refusal | explanation: Str {
   too_many_layers | "a coating has at most 100 layers"
   hot             | "the chamber can't be vented while a source is on or above 100 C"
   air             | "a source can't be heated until the pressure is down to 1 Pa"
+  unfinished      | "a layer is unfinished, so RESUME or END it"
+  no_layer        | "no layer is unfinished"
   flat            | "the signal would change too little to show a turning point"
   unreachable     | "the signal would never get clearly past that level"
   missing         | "there's no such record"

@@ -7,4 +7,5 @@ pub type Percent = Decimal(4)
 pub type Reflectance = Percent where 0 <= it <= 100
 
 pub type Nanometers = Decimal(3)
-pub type Thickness = Nanometers where 0 <= it <= 5_000  // Of one layer.
+pub const max_thickness: Nanometers = 5_000  // Of one layer.
+pub type Thickness = Nanometers where 0 <= it <= max_thickness

@@ -1,0 +1,163 @@
+// What has been deposited on one batch of lenses. The test glass is of the same glass, and gets the
+// same layers.
+import server/store
+import ./materials { Glass }
+import ./monitor { Monitor }
+import ./optics { Film, Stack }
+import ./recipes { Step, max_layers }
+import ./refusal { Refusal }
+import ./units { Nanometers, Reflectance, Thickness, max_thickness }
+
+// What a layer gains in one tick.
+pub type Gain = Nanometers where 0.001 <= it <= 0.1
+
+// What ended a layer: its signal, the engineer, or the limit on its thickness.
+pub type Ending = signal | hand | limit
+
+pub data Layer { step: Step, thickness: Thickness, signal: Reflectance, ending: Ending }
+
+// A layer that's growing, or has been interrupted.
+pub data Unfinished { step: Step, thickness: Thickness, monitor: Monitor }
+
+pub type Coating {
+  pub readonly glass: Glass,
+  pub readonly layers: List<Layer> = [],  // The first is on the glass.
+  pub readonly unfinished: Unfinished? = none,
+}
+  claim @layers.size + (if @unfinished is none { 0 } else { 1 }) <= max_layers
+
+  // **Order.** Nothing that has been deposited is ever moved, thinned or lost.
+  claim every method { @builds_on(old self) }
+
+pub Coating is store.Row
+
+pub fn Coating.new(glass: Glass) -> Coating { Coating { glass } }
+
+// Whether this could have come from `earlier` by depositing more. Only rules use it.
+pub fn Coating.builds_on(self, earlier: Coating) -> Bool {
+  count = earlier.layers.size
+  if @glass != earlier.glass or @layers.size < count { return false }
+  if @layers[..count] != earlier.layers[..] { return false }
+
+  top = earlier.unfinished else return true
+  if @layers.get(count) is some(layer) {
+    return layer.step == top.step and layer.thickness >= top.thickness
+  }
+
+  @unfinished is some(layer) and layer.step == top.step and layer.thickness >= top.thickness
+}
+
+// Everything that's on the glass, including an unfinished layer.
+pub fn Coating.stack(self) -> Stack {
+  claim result.glass == @glass
+  claim result.films.size == @layers.size + (if @unfinished is none { 0 } else { 1 })
+  claim every at, layer in @layers {
+    result.films[at] == Film { material: layer.step.material, thickness: layer.thickness }
+  }
+
+  claim if @unfinished is some(top) {
+    result.films[@layers.size] == Film { material: top.step.material, thickness: top.thickness }
+  }
+
+  var films =
+    @layers.map(layer => Film { material: layer.step.material, thickness: layer.thickness })
+  if @unfinished is some(top) {
+    films.push(Film { material: top.step.material, thickness: top.thickness })
+  }
+
+  Stack { glass: @glass, films }
+}
+
+pub fn Coating.begin_layer(edit self, step: Step) {
+  claim @layers == old @layers
+  claim if fails { @unfinished == old @unfinished }
+  claim if succeeds {
+    old @unfinished is none and @unfinished is some(top) and top.step == step and top.thickness == 0
+  }
+
+  if @unfinished is not none { fail Refusal.unfinished }
+  if @layers.size >= max_layers { fail Refusal.too_many_layers }
+
+  stack = @stack()
+  monitor.check_reachable(step.cutoff, stack.swing(step.material, step.wavelength))
+  @unfinished = Unfinished {
+    step,
+    thickness: 0,
+    monitor: Monitor(stack.reflectance(step.wavelength)),
+  }
+}
+
+// Thickens the unfinished layer, takes a reading, and ends the layer if that's its signal.
+pub fn Coating.grow(edit self, gain: Gain) {
+  require @unfinished is not none
+
+  // **Resuming.** A layer grows on from the thickness that it had, and is recorded at the top.
+  claim if old @unfinished is some(was) {
+    thickness = min(was.thickness + gain, 5_000)
+    match @unfinished {
+      some(top) => @layers == old @layers and top.step == was.step and top.thickness == thickness
+      none => @has_added(old @layers, was.step, thickness)
+    }
+  }
+
+  // **Cutoff.** It ends at the reading that the monitor calls for, and otherwise only at the limit.
+  claim if old @unfinished is some(was) {
+    match @unfinished {
+      some(top) => not was.monitor.is_due(was.step.cutoff, top.monitor.latest)
+      none => @layers.last() is some(layer)
+        and (was.monitor.is_due(was.step.cutoff, layer.signal) or layer.thickness == 5_000)
+    }
+  }
+
+  // That reading is the reflection of the whole stack, as it now stands.
+  claim if old @unfinished is some(was) {
+    signal = @stack().reflectance(was.step.wavelength)
+    match @unfinished {
+      some(top) => top.monitor.latest == signal
+      none => @layers.last() is some(layer) and layer.signal == signal
+    }
+  }
+
+  edit top = @unfinished else panic("a layer has begun")
+  top.thickness = min(top.thickness + gain, max_thickness)
+  @take_reading()
+}
+
+fn Coating.take_reading(edit self) {
+  stack = @stack()
+  edit top = @unfinished else panic("a layer has begun")
+  signal = stack.reflectance(top.step.wavelength)
+  is_due = top.monitor.is_due(top.step.cutoff, signal)
+  top.monitor.record(signal)
+  if is_due { @finish(:signal) } else if top.thickness == max_thickness { @finish(:limit) }
+}
+
+pub fn Coating.end_layer(edit self) {
+  claim fails == (old @unfinished is none)
+  claim @unfinished is none
+  claim if old @unfinished is some(was) {
+    @has_added(old @layers, was.step, was.thickness)
+  } else {
+    @layers == old @layers
+  }
+
+  if @unfinished is none { fail Refusal.no_layer }
+  @finish(:hand)
+}
+
+fn Coating.finish(edit self, ending: Ending) {
+  top = @unfinished.take() else panic("a layer has begun")
+  @layers.push(Layer {
+    step: top.step,
+    thickness: top.thickness,
+    signal: top.monitor.latest,
+    ending,
+  })
+}
+
+spec fn Coating.has_added(self, earlier: [Layer], step: Step, thickness: Nanometers) -> Bool {
+  @layers.last() is some(layer)
+    and @layers == earlier + [layer]
+    and layer.step == step
+    and layer.thickness == thickness
+}

@@ -1,0 +1,107 @@
+import ./materials { Material }
+import ./recipes { Cutoff }
+import ./units { Wavelength }
+
+fn deposit(edit coating: Coating, material: Material, light: Wavelength, cutoff: Cutoff) -> Layer {
+  coating.begin_layer(Step { material, wavelength: light, cutoff })
+  while coating.unfinished is not none { coating.grow(0.05) }
+  coating.layers[coating.layers.size - 1]
+}
+
+fn quarter_wave(material: Material, light: Wavelength) -> F64 {
+  F64(light) / material.index.at(light) / 4.0
+}
+
+test "on bare glass, the first turning point ends a layer just past a quarter wave" {
+  (material, light) = (each(Material.all), each(380, 550, 780))
+  var coating = Coating(:crown)
+  layer =
+    deposit(edit coating, material, light, if material is :mgf2 | :sio2 { :min } else { :max })
+  expect 0.0 < F64(layer.thickness) - quarter_wave(material, light) < 1.0
+  expect layer.ending is :signal
+}
+
+test "a half wave isn't cut short by the overshoot of the layer beneath it" {
+  var coating = Coating(:crown)
+  _ = deposit(edit coating, :al2o3, 510, :max)
+  half = deposit(edit coating, :zro2, 510, :min)
+  expect (F64(half.thickness) - 2.0 * quarter_wave(:zro2, 510)).abs() < 1.0
+
+  expect deposit(edit coating, :mgf2, 510, :min).signal < 0.2
+  expect coating.layers.map(layer => layer.step.material) == [:al2o3, :zro2, :mgf2]
+}
+
+test "a level ends a layer on the side of the peak that was asked for" {
+  var rising = Coating(:crown), falling = Coating(:crown)
+  before = deposit(edit rising, :tio2, 550, :rise(20))
+  after = deposit(edit falling, :tio2, 550, :fall(20))
+  expect 20 <= before.signal < 20.05 and 19.95 < after.signal <= 20
+  expect (F64(before.thickness + after.thickness) - 2.0 * quarter_wave(:tio2, 550)).abs() <= 0.1
+}
+
+test "a layer that couldn't be cut off isn't begun" {
+  var coating = Coating(:silica)
+  expect deposit(edit coating, :sio2, 550, :min) fails :flat
+  expect deposit(edit coating, :mgf2, 550, :rise(5)) fails :unreachable
+  expect coating == Coating(:silica)
+}
+
+test "a layer that nobody ends stops at 5,000 nm" {
+  var coating = Coating(:flint)
+  layer = deposit(edit coating, :sio2, 550, :hand)
+  expect layer.thickness == 5_000 and layer.ending is :limit
+}
+
+test "a coating takes 100 layers, one at a time" {
+  var coating = Coating(:crown)
+  step = Step { material: :mgf2, wavelength: 550, cutoff: :hand }
+  for _ in 0..100 {
+    expect coating.end_layer() fails :no_layer
+    coating.begin_layer(step)
+    expect coating.begin_layer(step) fails :unfinished
+    coating.end_layer()
+  }
+
+  expect coating.begin_layer(step) fails :too_many_layers
+}
+
+type Base = List<(Material, Thickness)> where it.size <= 6
+
+// Levels are taken from the very edges of what's accepted, where a reading could step over one.
+test "on any stack, an accepted cutoff comes within one cycle of the signal" (
+  glass: Glass,
+  base: Base,
+  material: Material,
+  light: Wavelength,
+) {
+  layers = base.map(((beneath, thickness)) => Layer {
+    step: Step { material: beneath, wavelength: 550, cutoff: :hand },
+    thickness,
+    signal: 0,
+    ending: :hand,
+  })
+
+  swing = Coating { glass, layers }.stack().swing(material, light)
+
+  var cutoffs: List<Cutoff> = [:max, :min]
+  for edge in [swing.low + 0.01, swing.high - 0.01] {
+    if Reflectance.of(edge) is some(level) { cutoffs.extend([:rise(level), :fall(level)]) }
+  }
+
+  for cutoff in cutoffs {
+    var coating = Coating { glass, layers }
+    coating.begin_layer(Step { material, wavelength: light, cutoff }) catch _ { continue }
+    while coating.unfinished is not none { coating.grow(0.1) }
+
+    // A cycle is half a wave. A turning point that's too near the start to count adds a little.
+    layer = coating.layers[layers.size]
+    expect F64(layer.thickness) < 2.5 * quarter_wave(material, light)
+    match cutoff {
+      :max => expect swing.high - 0.005 <= layer.signal <= swing.high
+      :min => expect swing.low <= layer.signal <= swing.low + 0.005
+      :rise(level) => expect level <= layer.signal < level + 0.05
+      :fall(level) => expect level - 0.05 < layer.signal <= level
+      :hand => panic("it isn't one of the cutoffs")
+    }
+  }
+}
