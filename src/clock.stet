@@ -14,7 +14,8 @@ pub fn run(speed: Speed) {
   var was_failing = false
   while tasks.sleep(tick_length) is :woke {
     if database.state().is_at_rest() { continue }
-    database.change(rules.no_caller(), (state, _) => state.advance(speed)) catch e {
+    seed = Random.below(Int.max_value())
+    database.change(rules.no_caller(), (state, _) => state.advance(speed, seed)) catch e {
       if not was_failing and not tasks.is_canceled() {
         Log.line("the chamber stands still until it can be saved: {e}")
       }

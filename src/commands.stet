@@ -6,9 +6,14 @@ import ./state { State }
 // If this fails, the caller has to discard its edits.
 pub fn run(edit state: State, command: Command) -> Text {
   match command {
-    :set_valve(valve) => state.vessel.set_valve(valve)
-    :heat(material) => state.vessel.heat(material)
-    :cool(material) => state.vessel.cool(material)
+    :set_valve(valve) => state.chamber.set_valve(valve)
+    :heat(material) => state.chamber.heat(material)
+    :cool(material) => state.chamber.cool(material)
+    :load(glass) => state.chamber.load(glass)
+    :open(step) => state.chamber.begin_layer(step)
+    :close => state.chamber.close_shutter()
+    :resume => state.chamber.resume_layer()
+    :end => state.chamber.end_layer()
     :save_recipe(name, recipe) => state.save_recipe(name, recipe)
     :delete_recipe(name) => state.delete_recipe(name)
   }
@@ -18,7 +23,8 @@ pub fn run(edit state: State, command: Command) -> Text {
 
 pub fn answer(state: State, query: Query) -> Text {
   match query {
-    :status => "OK {replies.status(state.vessel)}"
+    :status => "OK {replies.status(state.chamber)}"
+    :layers => replies.layers(state.chamber.loaded())
     :recipe(name) => replies.recipe(state.recipe(name))
     :recipes => replies.listing(state.recipes.all().keys().map(name => "{name}"))
   }

@@ -13,10 +13,25 @@ fn respond(edit state: State, line: Str) -> Text {
     :query(query) => answer(state, query)
     :command(command) => run(edit state, command)
     :wait => {
-      while not state.is_settled() { state.advance(1) }
+      while not state.is_settled() { pass(edit state, 1) }
       answer(state, :status)
     }
   }
+}
+
+fn pass(edit state: State, ticks: Int) { state.advance(ticks, Random.below(1 << 60)) }
+
+// Returns the value of one of the status line's fields.
+fn field(state: State, name: Str) -> Text? {
+  status = answer(state, :status) catch _ { panic("STATUS is never refused") }
+  status.words().filter_map(word => word.strip_prefix("{name}=").map(value => "{value}")).first()
+}
+
+// Crown lenses are under vacuum, and the mgf2 source is ready.
+fn ready_state() -> State {
+  var state = State.new()
+  send_all(edit state, ["LOAD crown", "PUMP", "WAIT", "HEAT mgf2", "WAIT"])
+  state
 }
 
 fn send_all(edit state: State, lines: [Str]) {
@@ -30,18 +45,18 @@ test "the chamber is pumped down, loses its vacuum when it's sealed, and is vent
   expect state.is_at_rest()
 
   expect send(edit state, "PUMP") == "OK"
-  state.advance(3_000)
+  pass(edit state, 3_000)
   expect send(edit state, "STATUS").contains("vacuum=poor")
   expect send(edit state, "WAIT").contains("vacuum=good")
-  state.advance(1_000)
+  pass(edit state, 1_000)
   expect send(edit state, "STATUS").contains("pressure=0.000200") and state.is_at_rest()
 
   expect send(edit state, "SEAL") == "OK"
-  state.advance(96)
+  pass(edit state, 96)
   expect send(edit state, "STATUS").contains("pressure=0.005000 vacuum=good")
-  state.advance(1)
+  pass(edit state, 1)
   expect send(edit state, "STATUS").contains("pressure=0.005050 vacuum=poor")
-  state.advance(20_000)
+  pass(edit state, 20_000)
   expect send(edit state, "STATUS").contains("pressure=1.000000") and state.is_at_rest()
 
   expect send(edit state, "VENT") == "OK"
@@ -70,13 +85,84 @@ test "the chamber can't be vented from when a source is turned on until it has c
   expect send(edit state, "VENT") == "ERR hot"
 
   send_all(edit state, ["WAIT", "COOL {material}"])
-  while not send(edit state, "STATUS").contains("{material}=off:100 ")
-      and not send(edit state, "STATUS").ends_with("{material}=off:100") {
+  while not send(edit state, "STATUS").contains("{material}=off:100 ") {
     expect send(edit state, "VENT") == "ERR hot"
-    state.advance(1)
+    pass(edit state, 1)
   }
 
   expect send(edit state, "VENT") == "OK"
+}
+
+test "a shutter opens only on lenses, under good vacuum, over a source that's ready" {
+  var state = State.new()
+  expect send(edit state, "OPEN mgf2 550 min") == "ERR empty"
+  expect send(edit state, "PUMP") == "OK"
+  expect send(edit state, "LOAD crown") == "ERR not_vented"
+
+  send_all(edit state, ["VENT", "LOAD crown", "PUMP"])
+  expect send(edit state, "LOAD flint") == "ERR loaded"
+  pass(edit state, 2_500)
+  expect send(edit state, "HEAT mgf2") == "OK"
+  pass(edit state, 300)
+  expect field(state, "mgf2") == "on:1250"
+  expect send(edit state, "OPEN mgf2 550 min") == "ERR vacuum"
+
+  send_all(edit state, ["WAIT", "HEAT tio2"])
+  expect send(edit state, "OPEN tio2 550 max") == "ERR cold"
+  expect send(edit state, "RESUME") == "ERR no_layer"
+  expect send(edit state, "LAYERS") == "OK 0"
+  expect send(edit state, "OPEN mgf2 550 min") == "OK"
+  expect send(edit state, "OPEN mgf2 550 min") == "ERR unfinished"
+  expect send(edit state, "LAYERS") == "OK 1\n1 0.000 4.2383 unfinished mgf2 550 min"
+}
+
+test "the rate wanders, and the layer still ends at a quarter wave" {
+  var state = ready_state(), rates = Set<Text>()
+  expect send(edit state, "OPEN mgf2 550 min") == "OK"
+  while field(state, "rate") is some(rate) {
+    expect "0.600" <= rate <= "1.000"
+    rates.add(rate)
+    pass(edit state, 1)
+  }
+
+  expect rates.size > 10
+  [layer] = state.chamber.loaded().layers[..] else panic("there's one layer")
+  expect 99.715 < layer.thickness < 100.3
+  expect send(edit state, "LAYERS") == "OK 1\n1 {layer.thickness} 1.2540 signal mgf2 550 min"
+}
+
+test "however a layer is interrupted, it resumes from the thickness that it had reached" {
+  var state = ready_state()
+  expect send(edit state, "OPEN mgf2 550 min") == "OK"
+  pass(edit state, 500)
+
+  interruption = each("CLOSE", "COOL mgf2", "SEAL")
+  send_all(edit state, [interruption, "WAIT"])
+  expect field(state, "shutter") == if interruption == "SEAL" { "tripped" } else { "closed" }
+  reached = state.chamber.loaded().unfinished else panic("the layer is unfinished")
+  expect 30 < reached.thickness < 60
+
+  send_all(edit state, ["COOL mgf2", "WAIT", "VENT", "WAIT"])
+  expect send(edit state, "RESUME") == "ERR vacuum"
+  send_all(edit state, ["PUMP", "WAIT"])
+  expect send(edit state, "RESUME") == "ERR cold"
+  send_all(edit state, ["HEAT mgf2", "WAIT", "RESUME"])
+  expect state.chamber.loaded().unfinished == reached
+
+  send_all(edit state, ["WAIT"])
+  [layer] = state.chamber.loaded().layers[..] else panic("there's one layer")
+  expect 99.715 < layer.thickness < 100.3
+}
+
+test "END records a layer as it stands" {
+  var state = ready_state()
+  expect send(edit state, "OPEN mgf2 550 hand") == "OK"
+  pass(edit state, 2_000)
+  growing = send(edit state, "LAYERS")
+  expect send(edit state, "END") == "OK"
+  pass(edit state, 10)
+  expect send(edit state, "LAYERS") == growing.replace("unfinished", "hand")
+  expect send(edit state, "END") == "ERR no_layer"
 }
 
 test "a recipe is saved, replaced, listed and deleted" {
@@ -99,6 +185,8 @@ test "a malformed line is told what's wrong with it" {
   var state = State.new()
   for (line, reason) in [
     ("HELLO", "unknown"),
+    ("LOAD jade", "bad_glass"),
+    ("OPEN mgf2", "arguments"),
     ("RECIPE", "arguments"),
     ("RECIPE a mgf2 550 min,", "arguments"),
     ("RECIPE a_b mgf2 550 min", "bad_name"),

@@ -1,5 +1,8 @@
 // What the chamber can evaporate, and what it can coat. Nothing here absorbs light.
-import ./units { Celsius, Wavelength }
+import ./units { Celsius, Nanometers, Wavelength }
+
+// How much a layer usually grows in a second.
+pub type Rate = Nanometers where 0.1 <= it <= 0.8
 
 // The coefficients of Cauchy's equation for a refractive index, with b in square micrometers.
 pub data Cauchy { a: F64, b: F64 }
@@ -10,12 +13,12 @@ pub fn Cauchy.at(self, wavelength: Wavelength) -> F64 {
 }
 
 // The chamber has one source for each material, and stores them in this order.
-pub table Material | working_temperature: Celsius | index: Cauchy {
-  mgf2             | 1_250                        | Cauchy { a: 1.370, b: 0.0027 }
-  sio2             | 1_600                        | Cauchy { a: 1.448, b: 0.0035 }
-  al2o3            | 2_050                        | Cauchy { a: 1.612, b: 0.0055 }
-  zro2             | 2_500                        | Cauchy { a: 2.000, b: 0.0160 }
-  tio2             | 1_900                        | Cauchy { a: 2.200, b: 0.0450 }
+pub table Material | working_temperature: Celsius | rate: Rate | index: Cauchy {
+  mgf2             | 1_250                        | 0.8        | Cauchy { a: 1.370, b: 0.0027 }
+  sio2             | 1_600                        | 0.6        | Cauchy { a: 1.448, b: 0.0035 }
+  al2o3            | 2_050                        | 0.3        | Cauchy { a: 1.612, b: 0.0055 }
+  zro2             | 2_500                        | 0.3        | Cauchy { a: 2.000, b: 0.0160 }
+  tio2             | 1_900                        | 0.25       | Cauchy { a: 2.200, b: 0.0450 }
 }
 
 pub const material_count = Material.all.size

@@ -1,5 +1,5 @@
 // Parses a line into a request. README.md lists the commands.
-import ./materials { Material }
+import ./materials { Glass, Material }
 import ./recipes { Cutoff, Recipe, RecipeName, Step }
 import ./refusal { Refusal }
 import ./units { Percent, Reflectance, Wavelength }
@@ -7,12 +7,17 @@ import ./vessel { Valve }
 
 pub type Request = query(Query) | command(Command) | wait
 
-pub type Query = status | recipe(name: RecipeName) | recipes
+pub type Query = status | layers | recipe(name: RecipeName) | recipes
 
 pub type Command =
   | set_valve(Valve)
   | heat(Material)
   | cool(Material)
+  | load(Glass)
+  | open(Step)
+  | close
+  | resume
+  | end
   | save_recipe(name: RecipeName, recipe: Recipe)
   | delete_recipe(name: RecipeName)
 
@@ -27,6 +32,12 @@ pub fn parse(line: [u8]) -> Request {
     ["vent"] => :command(:set_valve(:venting))
     ["heat", material] => :command(:heat(parse_material(material)))
     ["cool", material] => :command(:cool(parse_material(material)))
+    ["load", glass] => :command(:load(Glass.from_name(glass) else fail Refusal.bad_glass))
+    ["open", ..] => :command(:open(parse_step(words[1..])))
+    ["close"] => :command(:close)
+    ["resume"] => :command(:resume)
+    ["end"] => :command(:end)
+    ["layers"] => :query(:layers)
     ["recipes"] => :query(:recipes)
     ["recipe", name] => :query(:recipe(parse_name(name)))
     ["recipe", name, ..] => :command(:save_recipe(parse_name(name), parse_recipe(words[2..])))
@@ -37,8 +48,8 @@ pub fn parse(line: [u8]) -> Request {
 }
 
 fn is_command(word: Str) -> Bool {
-  word is "status" | "wait" | "pump" | "seal" | "vent" | "heat" | "cool" | "recipe" | "recipes"
-    | "delete"
+  word is "status" | "wait" | "pump" | "seal" | "vent" | "heat" | "cool" | "load" | "open" | "close"
+    | "resume" | "end" | "layers" | "recipe" | "recipes" | "delete"
 }
 
 fn parse_name(word: Str) -> RecipeName { RecipeName.of(word) else fail Refusal.bad_name }

@@ -5,12 +5,18 @@ pub table Refusal | explanation: Str {
   arguments       | "the command doesn't take those arguments"
   bad_name        | "a name is 1 to 32 letters, digits or hyphens"
   bad_material    | "the materials are mgf2, sio2, al2o3, zro2 and tio2"
+  bad_glass       | "the glasses are silica, crown and flint"
   bad_wavelength  | "a wavelength is a whole number of nanometers from 380 to 780"
   bad_cutoff      | "a cutoff is max, min, rise PERCENT, fall PERCENT or hand"
   bad_level       | "a level is a percentage from 0 to 100, with at most four decimal places"
   too_many_layers | "a coating has at most 100 layers"
   hot             | "the chamber can't be vented while a source is on or above 100 C"
   air             | "a source can't be heated until the pressure is down to 1 Pa"
+  vacuum          | "a shutter can't open until the pressure is down to 0.005 Pa"
+  cold            | "the source isn't on and at its working temperature"
+  not_vented      | "the door can't open until the chamber is vented"
+  loaded          | "there are lenses in the chamber already"
+  empty           | "there are no lenses in the chamber"
   unfinished      | "a layer is unfinished, so RESUME or END it"
   no_layer        | "no layer is unfinished"
   flat            | "the signal would change too little to show a turning point"

@@ -1,4 +1,6 @@
 // The text of each reply, without its last newline.
+import ./chamber { Chamber }
+import ./coating { Coating }
 import ./materials { Material }
 import ./recipes { Recipe, Step }
 import ./refusal { Refusal }
@@ -12,7 +14,20 @@ pub fn listing(lines: [Text]) -> Text {
   reply
 }
 
-pub fn status(vessel: Vessel) -> Text {
+pub fn status(chamber: Chamber) -> Text {
+  var text = "{vessel_text(chamber.vessel)} shutter={chamber.shutter.name}"
+  if chamber.coating is some(coating) { text.add(" {coating_text(coating)}") }
+  if chamber.gain() is some(gain) { text.add(" rate={gain * 10}") }
+  text
+}
+
+fn coating_text(coating: Coating) -> Text {
+  lenses = "glass={coating.glass.name} layers={coating.layers.size}"
+  top = coating.unfinished else return lenses
+  "{lenses} material={top.step.material.name} thickness={top.thickness} signal={top.monitor.latest}"
+}
+
+fn vessel_text(vessel: Vessel) -> Text {
   vacuum = if vessel.has_good_vacuum() { "good" } else { "poor" }
   var text = "valve={vessel.valve.name} pressure={vessel.pressure} vacuum={vacuum}"
   for material in Material.all {
@@ -21,6 +36,23 @@ pub fn status(vessel: Vessel) -> Text {
   }
 
   text
+}
+
+pub fn layers(coating: Coating) -> Text {
+  var lines = List<Text>()
+  for at, layer in coating.layers {
+    lines.push(
+      "{at + 1} {layer.thickness} {layer.signal} {layer.ending.name} {step_text(layer.step)}"
+    )
+  }
+
+  if coating.unfinished is some(top) {
+    lines.push(
+      "{lines.size + 1} {top.thickness} {top.monitor.latest} unfinished {step_text(top.step)}"
+    )
+  }
+
+  listing(lines)
 }
 
 pub fn recipe(saved: Recipe) -> Text { listing(saved.steps.map(step => step_text(step))) }

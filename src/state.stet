@@ -1,14 +1,15 @@
 // The stored data, and the rules that every change to it has to follow.
+import random
 import server/saved_state
 import server/store
+import ./chamber { Chamber, max_jolt }
 import ./recipes { Recipe, RecipeName }
 import ./refusal { Refusal }
-import ./vessel { Vessel }
 
 const max_recipes = 1_000
 
 pub type State {
-  pub vessel: Vessel = Vessel(),
+  pub chamber: Chamber = Chamber(),
   pub readonly recipes: store.Table<RecipeName, Recipe> = store.Table(max_rows: max_recipes),
 }
 
@@ -24,18 +25,19 @@ pub fn State.new() -> State { State {} }
 
 // ## Time
 
-pub fn State.advance(edit self, ticks: Int) {
-  for _ in 0..ticks { @vessel.tick() }
+pub fn State.advance(edit self, ticks: Int, seed: Int) {
+  var rng = random.new(seed)
+  for _ in 0..ticks { @chamber.tick(rng.between(-max_jolt, max_jolt)) }
 }
 
 // Whether the chamber has done all that it was told to.
-pub fn State.is_settled(self) -> Bool { @vessel.is_settled() }
+pub fn State.is_settled(self) -> Bool { @chamber.is_settled() }
 
 // Whether time would change nothing, so that there's no need to save it.
 pub fn State.is_at_rest(self) -> Bool {
-  var later = copy @vessel
-  later.tick()
-  later == @vessel
+  var later = copy @chamber
+  later.tick(0)
+  later == @chamber
 }
 
 // ## Recipes
