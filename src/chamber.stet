@@ -39,12 +39,14 @@ pub type Chamber {
   }
 
   // **Order.** While the lenses are inside, their record is only ever added to.
-  claim every method {
+  claim every method except [unload] {
     if old @coating is some(earlier) { @coating is some(later) and later.builds_on(earlier) }
   }
 
   // **Resuming.** No interruption touches a layer, or what the monitor has seen of it.
-  claim every method except [load, begin_layer, end_layer, tick] { @coating == old @coating }
+  claim every method except [load, unload, begin_layer, end_layer, tick] {
+    @coating == old @coating
+  }
 
 pub Chamber is store.Row
 
@@ -80,6 +82,19 @@ pub fn Chamber.load(edit self, glass: Glass) {
   if @coating is not none { fail Refusal.loaded }
   if not @vessel.is_vented() { fail Refusal.not_vented }
   @coating = Coating(glass)
+}
+
+pub fn Chamber.unload(edit self) -> Coating {
+  // The lenses come out with their whole record, and never past a hot source.
+  claim if succeeds { old @coating == some(result) and @coating is none }
+  claim if succeeds { result.unfinished is none and not @vessel.has_hot_source() }
+  claim if fails { @coating == old @coating }
+
+  coating = @loaded()
+  if not @vessel.is_vented() { fail Refusal.not_vented }
+  if coating.unfinished is not none { fail Refusal.unfinished }
+  @coating = none
+  coating
 }
 
 // ## Layers

@@ -165,6 +165,30 @@ test "END records a layer as it stands" {
   expect send(edit state, "END") == "ERR no_layer"
 }
 
+test "unloading returns the finished curve, and keeps the batch until it's deleted" {
+  var state = ready_state()
+  send_all(edit state, ["OPEN mgf2 550 min", "WAIT"])
+  (curve, layers) = (send(edit state, "CURVE"), send(edit state, "LAYERS"))
+  expect curve.starts_with("OK 41\n380 ") and curve.contains("\n550 1.2540\n560 ")
+  expect send(edit state, "UNLOAD") == "ERR not_vented"
+
+  send_all(edit state, ["COOL mgf2", "WAIT", "VENT", "WAIT"])
+  expect send(edit state, "UNLOAD") == curve.replace("OK 41", "OK 41 batch=1")
+  for line in ["UNLOAD", "CURVE", "LAYERS"] { expect send(edit state, line) == "ERR empty" }
+
+  send_all(edit state, ["LOAD flint", "UNLOAD", "DELETE BATCH 2", "LOAD silica", "UNLOAD"])
+  expect send(edit state, "BATCHES") == "OK 2\n1\n3"
+  expect send(edit state, "CURVE 1") == curve and send(edit state, "LAYERS 1") == layers
+  for line in ["CURVE 2", "DELETE BATCH 2"] { expect send(edit state, line) == "ERR missing" }
+}
+
+test "lenses stay in the chamber until their last layer has been ended" {
+  var state = ready_state()
+  send_all(edit state, ["OPEN mgf2 550 min", "COOL mgf2", "WAIT", "VENT", "WAIT"])
+  expect send(edit state, "UNLOAD") == "ERR unfinished"
+  send_all(edit state, ["END", "UNLOAD"])
+}
+
 test "a recipe is saved, replaced, listed and deleted" {
   var state = State.new()
   expect send(edit state, "RECIPE v-coat tio2 550 rise 7.5,MgF2  550 MIN , sio2 380 fall 1") == "OK"
@@ -186,6 +210,7 @@ test "a malformed line is told what's wrong with it" {
   for (line, reason) in [
     ("HELLO", "unknown"),
     ("LOAD jade", "bad_glass"),
+    ("CURVE last", "bad_batch"),
     ("OPEN mgf2", "arguments"),
     ("RECIPE", "arguments"),
     ("RECIPE a mgf2 550 min,", "arguments"),

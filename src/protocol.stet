@@ -2,24 +2,33 @@
 import ./materials { Glass, Material }
 import ./recipes { Cutoff, Recipe, RecipeName, Step }
 import ./refusal { Refusal }
+import ./state { BatchId }
 import ./units { Percent, Reflectance, Wavelength }
 import ./vessel { Valve }
 
 pub type Request = query(Query) | command(Command) | wait
 
-pub type Query = status | layers | recipe(name: RecipeName) | recipes
+pub type Query =
+  | status
+  | layers(BatchId?)
+  | curve(BatchId?)
+  | batches
+  | recipe(name: RecipeName)
+  | recipes
 
 pub type Command =
   | set_valve(Valve)
   | heat(Material)
   | cool(Material)
   | load(Glass)
+  | unload
   | open(Step)
   | close
   | resume
   | end
   | save_recipe(name: RecipeName, recipe: Recipe)
   | delete_recipe(name: RecipeName)
+  | delete_batch(BatchId)
 
 pub fn parse(line: [u8]) -> Request {
   text = (line.utf8() else fail Refusal.unknown).lower_ascii()
@@ -33,26 +42,35 @@ pub fn parse(line: [u8]) -> Request {
     ["heat", material] => :command(:heat(parse_material(material)))
     ["cool", material] => :command(:cool(parse_material(material)))
     ["load", glass] => :command(:load(Glass.from_name(glass) else fail Refusal.bad_glass))
+    ["unload"] => :command(:unload)
     ["open", ..] => :command(:open(parse_step(words[1..])))
     ["close"] => :command(:close)
     ["resume"] => :command(:resume)
     ["end"] => :command(:end)
-    ["layers"] => :query(:layers)
+    ["layers"] => :query(:layers(none))
+    ["layers", batch] => :query(:layers(parse_batch(batch)))
+    ["curve"] => :query(:curve(none))
+    ["curve", batch] => :query(:curve(parse_batch(batch)))
+    ["batches"] => :query(:batches)
     ["recipes"] => :query(:recipes)
     ["recipe", name] => :query(:recipe(parse_name(name)))
     ["recipe", name, ..] => :command(:save_recipe(parse_name(name), parse_recipe(words[2..])))
     ["delete", "recipe", name] => :command(:delete_recipe(parse_name(name)))
+    ["delete", "batch", batch] => :command(:delete_batch(parse_batch(batch)))
     [word, ..] if is_command(word) => fail Refusal.arguments
     else => fail Refusal.unknown
   }
 }
 
 fn is_command(word: Str) -> Bool {
-  word is "status" | "wait" | "pump" | "seal" | "vent" | "heat" | "cool" | "load" | "open" | "close"
-    | "resume" | "end" | "layers" | "recipe" | "recipes" | "delete"
+  word is "status" | "wait" | "pump" | "seal" | "vent" | "heat" | "cool" | "load" | "unload"
+    | "curve" | "batches" | "open" | "close" | "resume" | "end" | "layers" | "recipe" | "recipes"
+    | "delete"
 }
 
 fn parse_name(word: Str) -> RecipeName { RecipeName.of(word) else fail Refusal.bad_name }
+
+fn parse_batch(word: Str) -> BatchId { BatchId(word.parse_digits(10) else fail Refusal.bad_batch) }
 
 fn parse_recipe(words: [Str]) -> Recipe {
   text = words.join(" ")

@@ -4,6 +4,7 @@ pub table Refusal | explanation: Str {
   unknown         | "there's no such command"
   arguments       | "the command doesn't take those arguments"
   bad_name        | "a name is 1 to 32 letters, digits or hyphens"
+  bad_batch       | "a batch is given by its number"
   bad_material    | "the materials are mgf2, sio2, al2o3, zro2 and tio2"
   bad_glass       | "the glasses are silica, crown and flint"
   bad_wavelength  | "a wavelength is a whole number of nanometers from 380 to 780"

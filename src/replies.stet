@@ -8,8 +8,8 @@ import ./vessel { Vessel }
 
 pub fn refused(reason: Refusal) -> Text { "ERR {reason.name} {reason.explanation}" }
 
-pub fn listing(lines: [Text]) -> Text {
-  var reply = "OK {lines.size}"
+pub fn listing(lines: [Text], after_count: Str = "") -> Text {
+  var reply = "OK {lines.size}{after_count}"
   for line in lines { reply.add("\n{line}") }
   reply
 }
@@ -38,7 +38,7 @@ fn vessel_text(vessel: Vessel) -> Text {
   text
 }
 
-pub fn layers(coating: Coating) -> Text {
+pub fn layers(coating: Coating) -> List<Text> {
   var lines = List<Text>()
   for at, layer in coating.layers {
     lines.push(
@@ -52,10 +52,17 @@ pub fn layers(coating: Coating) -> Text {
     )
   }
 
-  listing(lines)
+  lines
 }
 
-pub fn recipe(saved: Recipe) -> Text { listing(saved.steps.map(step => step_text(step))) }
+pub fn curve(coating: Coating) -> List<Text> {
+  stack = coating.stack()
+  var lines = List<Text>()
+  for wavelength in 380..=780 by 10 { lines.push("{wavelength} {stack.reflectance(wavelength)}") }
+  lines
+}
+
+pub fn recipe(saved: Recipe) -> List<Text> { saved.steps.map(step => step_text(step)) }
 
 // Writes a step as a command gives it.
 fn step_text(step: Step) -> Text {

@@ -3,14 +3,21 @@ import random
 import server/saved_state
 import server/store
 import ./chamber { Chamber, max_jolt }
+import ./coating { Coating }
 import ./recipes { Recipe, RecipeName }
 import ./refusal { Refusal }
 
 const max_recipes = 1_000
+const max_batches = 10_000
+
+// Batches are numbered from 1 as they're unloaded, and a number is never used again.
+pub type BatchId = distinct Int
 
 pub type State {
   pub chamber: Chamber = Chamber(),
   pub readonly recipes: store.Table<RecipeName, Recipe> = store.Table(max_rows: max_recipes),
+  pub readonly batches: store.Table<BatchId, Coating> = store.Table(max_rows: max_batches),
+  last_batch: BatchId = 0,
 }
 
 pub State is store.Tables
@@ -18,7 +25,22 @@ pub State is store.Tables
 pub const database = saved_state.Database<State>.new()
 
 pub State is saved_state.Stored {
-  fn rules(_before: State, _after: State, edit _tx: saved_state.Tx) {}
+  // This runs after every change, and nothing is saved if a rule is broken.
+  fn rules(before: State, after: State, edit tx: saved_state.Tx) {
+    tx.guard_rule("what has been deposited stays on record, in order", keeps_coating(before, after))
+
+    batches_are_fixed = after.batches.all_changes(
+      before.batches,
+      (_, was, now) => was is none or now is none or was == now,
+    )
+    tx.guard_rule("a finished batch is never edited", batches_are_fixed)
+  }
+}
+
+fn keeps_coating(before: State, after: State) -> Bool {
+  earlier = before.chamber.coating else return true
+  if after.chamber.coating is some(later) { return later.builds_on(earlier) }
+  after.last_batch > before.last_batch and after.batches.get(after.last_batch) == earlier
 }
 
 pub fn State.new() -> State { State {} }
@@ -54,4 +76,25 @@ pub fn State.save_recipe(edit self, name: RecipeName, take recipe: Recipe) {
 pub fn State.delete_recipe(edit self, name: RecipeName) {
   if not @recipes.has(name) { fail Refusal.missing }
   @recipes.remove(name)
+}
+
+// ## Finished batches
+
+pub fn State.unload(edit self) -> BatchId {
+  coating = @chamber.unload()
+  if @batches.size() >= max_batches { fail Refusal.full }
+  @last_batch += 1
+  @batches.insert(@last_batch, coating)
+  @last_batch
+}
+
+// Returns a finished batch's coating, or with no ID, the one that's in the chamber.
+pub fn State.coating(self, batch: BatchId?) -> Coating {
+  id = batch else return @chamber.loaded()
+  @batches.get(id) else fail Refusal.missing
+}
+
+pub fn State.delete_batch(edit self, id: BatchId) {
+  if not @batches.has(id) { fail Refusal.missing }
+  @batches.remove(id)
 }
