@@ -13,7 +13,7 @@ fn respond(edit state: State, line: Str) -> Text {
     :query(query) => answer(state, query)
     :command(command) => run(edit state, command)
     :wait => {
-      while not state.is_settled() { pass(edit state, 1) }
+      while not state.controller.is_settled() { pass(edit state, 1) }
       answer(state, :status)
     }
   }
@@ -126,7 +126,7 @@ test "the rate wanders, and the layer still ends at a quarter wave" {
   }
 
   expect rates.size > 10
-  [layer] = state.chamber.loaded().layers[..] else panic("there's one layer")
+  [layer] = state.coating(none).layers[..] else panic("there's one layer")
   expect 99.715 < layer.thickness < 100.3
   expect send(edit state, "LAYERS") == "OK 1\n1 {layer.thickness} 1.2540 signal mgf2 550 min"
 }
@@ -139,7 +139,7 @@ test "however a layer is interrupted, it resumes from the thickness that it had 
   interruption = each("CLOSE", "COOL mgf2", "SEAL")
   send_all(edit state, [interruption, "WAIT"])
   expect field(state, "shutter") == if interruption == "SEAL" { "tripped" } else { "closed" }
-  reached = state.chamber.loaded().unfinished else panic("the layer is unfinished")
+  reached = state.coating(none).unfinished else panic("the layer is unfinished")
   expect 30 < reached.thickness < 60
 
   send_all(edit state, ["COOL mgf2", "WAIT", "VENT", "WAIT"])
@@ -147,10 +147,10 @@ test "however a layer is interrupted, it resumes from the thickness that it had 
   send_all(edit state, ["PUMP", "WAIT"])
   expect send(edit state, "RESUME") == "ERR cold"
   send_all(edit state, ["HEAT mgf2", "WAIT", "RESUME"])
-  expect state.chamber.loaded().unfinished == reached
+  expect state.coating(none).unfinished == reached
 
   send_all(edit state, ["WAIT"])
-  [layer] = state.chamber.loaded().layers[..] else panic("there's one layer")
+  [layer] = state.coating(none).layers[..] else panic("there's one layer")
   expect 99.715 < layer.thickness < 100.3
 }
 
@@ -187,6 +187,73 @@ test "lenses stay in the chamber until their last layer has been ended" {
   send_all(edit state, ["OPEN mgf2 550 min", "COOL mgf2", "WAIT", "VENT", "WAIT"])
   expect send(edit state, "UNLOAD") == "ERR unfinished"
   send_all(edit state, ["END", "UNLOAD"])
+}
+
+const broadband = "RECIPE broadband al2o3 510 max, zro2 510 min, mgf2 510 min"
+
+// Returns what ended each layer and its step, leaving out the numbers that vary.
+fn endings(edit state: State) -> List<Text> {
+  send(edit state, "LAYERS").lines()[1..].map(line => line.words().list()[3..].join(" "))
+}
+
+test "a recipe takes the lenses from air to air, and makes a broadband coating" {
+  var state = State.new()
+  send_all(edit state, [broadband, "LOAD crown", "RUN broadband"])
+
+  // The run has its own copy.
+  send_all(edit state, ["RECIPE broadband sio2 400 hand", "WAIT"])
+  expect field(state, "run") is none
+  expect endings(edit state)
+    == ["signal al2o3 510 max", "signal zro2 510 min", "signal mgf2 510 min"]
+
+  expect send(edit state, "UNLOAD").starts_with("OK 41 batch=1\n")
+  stack = state.coating(1).stack()
+  for wavelength in 430..=640 { expect stack.reflectance(wavelength) < 0.4 }
+}
+
+test "a running recipe has the controls until it's paused, and it resumes from any state" {
+  var state = State.new()
+  send_all(edit state, [broadband, "LOAD crown", "RUN broadband"])
+  while field(state, "material") != "zro2" { pass(edit state, 100) }
+  for line in ["VENT", "SEAL", "COOL zro2", "END", "OPEN mgf2 550 min", "UNLOAD", "RUN broadband"] {
+    expect send(edit state, line) == "ERR running"
+  }
+
+  send_all(edit state, ["CLOSE", "COOL zro2", "WAIT", "VENT", "WAIT"])
+  expect send(edit state, "STATUS").ends_with("recipe=broadband done=1/3 run=paused")
+  for line in ["OPEN mgf2 550 min", "UNLOAD", "RUN broadband"] {
+    expect send(edit state, line) == "ERR paused"
+  }
+
+  send_all(edit state, ["RESUME", "WAIT"])
+  expect endings(edit state)
+    == ["signal al2o3 510 max", "signal zro2 510 min", "signal mgf2 510 min"]
+}
+
+test "a recipe stops with its sources off at a step that couldn't be cut off" {
+  var state = State.new()
+  send_all(edit state, ["RECIPE a mgf2 550 min, sio2 550 rise 50", "LOAD crown", "RUN a", "WAIT"])
+  expect send(edit state, "STATUS").ends_with("recipe=a done=1/2 run=stuck:unreachable")
+  expect not send(edit state, "STATUS").contains("=on:")
+
+  send_all(edit state, ["ABORT", "VENT", "WAIT"])
+  expect endings(edit state) == ["signal mgf2 550 min"]
+  expect send(edit state, "ABORT") == "ERR no_run"
+}
+
+test "a recipe needs lenses, a finished layer to build on, and room for its own" {
+  var state = State.new()
+  send_all(edit state, ["RECIPE long {"mgf2 550 min, ".repeat(99)}mgf2 550 min"])
+  expect send(edit state, "RUN short") == "ERR missing"
+  expect send(edit state, "RUN long") == "ERR empty"
+
+  send_all(edit state, ["LOAD crown", "RUN long"])
+  while field(state, "shutter") != "open" { pass(edit state, 100) }
+  send_all(edit state, ["ABORT"])
+  expect field(state, "shutter") == "closed"
+  expect send(edit state, "RUN long") == "ERR unfinished"
+  send_all(edit state, ["END"])
+  expect send(edit state, "RUN long") == "ERR too_many_layers"
 }
 
 test "a recipe is saved, replaced, listed and deleted" {

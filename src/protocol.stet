@@ -1,10 +1,10 @@
 // Parses a line into a request. README.md lists the commands.
+import ./controller { Control }
 import ./materials { Glass, Material }
 import ./recipes { Cutoff, Recipe, RecipeName, Step }
 import ./refusal { Refusal }
 import ./state { BatchId }
 import ./units { Percent, Reflectance, Wavelength }
-import ./vessel { Valve }
 
 pub type Request = query(Query) | command(Command) | wait
 
@@ -17,15 +17,10 @@ pub type Query =
   | recipes
 
 pub type Command =
-  | set_valve(Valve)
-  | heat(Material)
-  | cool(Material)
-  | load(Glass)
+  | operate(Control)
   | unload
-  | open(Step)
-  | close
-  | resume
-  | end
+  | run(name: RecipeName)
+  | abort
   | save_recipe(name: RecipeName, recipe: Recipe)
   | delete_recipe(name: RecipeName)
   | delete_batch(BatchId)
@@ -36,17 +31,19 @@ pub fn parse(line: [u8]) -> Request {
   match words[..] {
     ["status"] => :query(:status)
     ["wait"] => :wait
-    ["pump"] => :command(:set_valve(:pumping))
-    ["seal"] => :command(:set_valve(:sealed))
-    ["vent"] => :command(:set_valve(:venting))
-    ["heat", material] => :command(:heat(parse_material(material)))
-    ["cool", material] => :command(:cool(parse_material(material)))
-    ["load", glass] => :command(:load(Glass.from_name(glass) else fail Refusal.bad_glass))
+    ["pump"] => by_hand(:set_valve(:pumping))
+    ["seal"] => by_hand(:set_valve(:sealed))
+    ["vent"] => by_hand(:set_valve(:venting))
+    ["heat", material] => by_hand(:heat(parse_material(material)))
+    ["cool", material] => by_hand(:cool(parse_material(material)))
+    ["load", glass] => by_hand(:load(Glass.from_name(glass) else fail Refusal.bad_glass))
     ["unload"] => :command(:unload)
-    ["open", ..] => :command(:open(parse_step(words[1..])))
-    ["close"] => :command(:close)
-    ["resume"] => :command(:resume)
-    ["end"] => :command(:end)
+    ["open", ..] => by_hand(:open(parse_step(words[1..])))
+    ["close"] => by_hand(:close)
+    ["resume"] => by_hand(:resume)
+    ["end"] => by_hand(:end)
+    ["run", name] => :command(:run(parse_name(name)))
+    ["abort"] => :command(:abort)
     ["layers"] => :query(:layers(none))
     ["layers", batch] => :query(:layers(parse_batch(batch)))
     ["curve"] => :query(:curve(none))
@@ -62,10 +59,12 @@ pub fn parse(line: [u8]) -> Request {
   }
 }
 
+fn by_hand(control: Control) -> Request { :command(:operate(control)) }
+
 fn is_command(word: Str) -> Bool {
   word is "status" | "wait" | "pump" | "seal" | "vent" | "heat" | "cool" | "load" | "unload"
-    | "curve" | "batches" | "open" | "close" | "resume" | "end" | "layers" | "recipe" | "recipes"
-    | "delete"
+    | "curve" | "batches" | "open" | "close" | "resume" | "end" | "run" | "abort" | "layers"
+    | "recipe" | "recipes" | "delete"
 }
 
 fn parse_name(word: Str) -> RecipeName { RecipeName.of(word) else fail Refusal.bad_name }

@@ -22,6 +22,9 @@ pub table Refusal | explanation: Str {
   no_layer        | "no layer is unfinished"
   flat            | "the signal would change too little to show a turning point"
   unreachable     | "the signal would never get clearly past that level"
+  running         | "a recipe is running, so CLOSE to pause it, or ABORT it"
+  paused          | "a recipe is unfinished, so RESUME or ABORT it"
+  no_run          | "no recipe has been started"
   missing         | "there's no such record"
   full            | "there's no room for another record, so DELETE one"
 }

@@ -1,6 +1,6 @@
 // The text of each reply, without its last newline.
-import ./chamber { Chamber }
 import ./coating { Coating }
+import ./controller { Controller, Run }
 import ./materials { Material }
 import ./recipes { Recipe, Step }
 import ./refusal { Refusal }
@@ -14,11 +14,23 @@ pub fn listing(lines: [Text], after_count: Str = "") -> Text {
   reply
 }
 
-pub fn status(chamber: Chamber) -> Text {
+pub fn status(controller: Controller) -> Text {
+  chamber = controller.chamber
   var text = "{vessel_text(chamber.vessel)} shutter={chamber.shutter.name}"
   if chamber.coating is some(coating) { text.add(" {coating_text(coating)}") }
   if chamber.gain() is some(gain) { text.add(" rate={gain * 10}") }
+  if controller.run is some(run) { text.add(" {run_text(run, controller.steps_done(run))}") }
   text
+}
+
+fn run_text(run: Run, steps_done: Int) -> Text {
+  progress: Text = match run.progress {
+    :running => "running"
+    :paused => "paused"
+    :stuck(reason) => "stuck:{reason.name}"
+  }
+
+  "recipe={run.name} done={steps_done}/{run.recipe.steps.size} run={progress}"
 }
 
 fn coating_text(coating: Coating) -> Text {

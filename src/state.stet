@@ -2,8 +2,9 @@
 import random
 import server/saved_state
 import server/store
-import ./chamber { Chamber, max_jolt }
+import ./chamber { max_jolt }
 import ./coating { Coating }
+import ./controller { Controller }
 import ./recipes { Recipe, RecipeName }
 import ./refusal { Refusal }
 
@@ -14,7 +15,7 @@ const max_batches = 10_000
 pub type BatchId = distinct Int
 
 pub type State {
-  pub chamber: Chamber = Chamber(),
+  pub controller: Controller = Controller(),
   pub readonly recipes: store.Table<RecipeName, Recipe> = store.Table(max_rows: max_recipes),
   pub readonly batches: store.Table<BatchId, Coating> = store.Table(max_rows: max_batches),
   last_batch: BatchId = 0,
@@ -38,8 +39,8 @@ pub State is saved_state.Stored {
 }
 
 fn keeps_coating(before: State, after: State) -> Bool {
-  earlier = before.chamber.coating else return true
-  if after.chamber.coating is some(later) { return later.builds_on(earlier) }
+  earlier = before.controller.chamber.coating else return true
+  if after.controller.chamber.coating is some(later) { return later.builds_on(earlier) }
   after.last_batch > before.last_batch and after.batches.get(after.last_batch) == earlier
 }
 
@@ -49,17 +50,14 @@ pub fn State.new() -> State { State {} }
 
 pub fn State.advance(edit self, ticks: Int, seed: Int) {
   var rng = random.new(seed)
-  for _ in 0..ticks { @chamber.tick(rng.between(-max_jolt, max_jolt)) }
+  for _ in 0..ticks { @controller.tick(rng.between(-max_jolt, max_jolt)) }
 }
-
-// Whether the chamber has done all that it was told to.
-pub fn State.is_settled(self) -> Bool { @chamber.is_settled() }
 
 // Whether time would change nothing, so that there's no need to save it.
 pub fn State.is_at_rest(self) -> Bool {
-  var later = copy @chamber
+  var later = copy @controller
   later.tick(0)
-  later == @chamber
+  later == @controller
 }
 
 // ## Recipes
@@ -81,7 +79,7 @@ pub fn State.delete_recipe(edit self, name: RecipeName) {
 // ## Finished batches
 
 pub fn State.unload(edit self) -> BatchId {
-  coating = @chamber.unload()
+  coating = @controller.unload()
   if @batches.size() >= max_batches { fail Refusal.full }
   @last_batch += 1
   @batches.insert(@last_batch, coating)
@@ -90,7 +88,7 @@ pub fn State.unload(edit self) -> BatchId {
 
 // Returns a finished batch's coating, or with no ID, the one that's in the chamber.
 pub fn State.coating(self, batch: BatchId?) -> Coating {
-  id = batch else return @chamber.loaded()
+  id = batch else return @controller.chamber.loaded()
   @batches.get(id) else fail Refusal.missing
 }
 

@@ -16,9 +16,9 @@ fn coating_of(thicknesses: [Int]) -> Coating {
 // Starts from one finished batch of crown glass, and flint in the chamber.
 fn is_allowed(make_edit: fn(edit State) fails Refusal) -> Bool {
   var before = State.new()
-  before.chamber.load(:crown)
+  before.controller.operate(:load(:crown))
   _ = before.unload()
-  before.chamber.load(:flint)
+  before.controller.operate(:load(:flint))
 
   var after = copy before, tx = saved_state.fake_tx("", Moment.epoch())
   make_edit(edit after)
@@ -39,10 +39,10 @@ test "a coating builds on another only if nothing was moved, thinned or lost" {
 
 test "lenses can't leave the chamber without a record" {
   expect is_allowed(state => { _ = state.unload() })
-  expect not is_allowed(state => { _ = state.chamber.unload() })
+  expect not is_allowed(state => { _ = state.controller.unload() })
   expect not is_allowed(state => {
-    _ = state.chamber.unload()
-    state.chamber.load(:silica)
+    _ = state.controller.unload()
+    state.controller.operate(:load(:silica))
   })
 }
 

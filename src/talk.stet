@@ -55,10 +55,10 @@ fn wait_until_settled(edit connection: listener.Connection) -> Text {
   connection.flush()
   loop {
     state = database.state()
-    if state.is_settled() { return commands.answer(state, :status) }
+    if state.controller.is_settled() { return commands.answer(state, :status) }
     if listener.is_draining() { fail listener.EndReason.draining }
 
-    news = database.watch(later => later.is_settled())
+    news = database.watch(later => later.controller.is_settled())
     _ = connection.wait_for(news.key, 1s, () => news.is_due())
   }
 }
