@@ -1,5 +1,7 @@
 // These tests run the real main on a simulated network, disk and clock.
-import server/scenarios { checkpoint, power_loss, send_sigterm, set_disk_fault, start, write_bytes }
+import server/scenarios {
+  checkpoint, power_loss, send_sigterm, set_disk_fault, start, write_bytes, write_bytes_until,
+}
 
 with scenarios
 
@@ -11,6 +13,17 @@ fn with_server(scenario: fn()) {
 // there wasn't one.
 fn send(connection: Str, request: Str) -> Text {
   write_bytes(connection, "{request}\n", 1m).bytes().utf8_lossy().trim_end()
+}
+
+// Sends a request, and returns the lines that arrive, up to the first that starts with OK.
+fn send_until_ok(connection: Str, request: Str) -> List<Text> {
+  reply = write_bytes_until(
+    connection,
+    "{request}\n",
+    1m,
+    so_far => so_far.bytes().split('\n').any(line => line.starts_with("OK")),
+  )
+  reply.bytes().utf8_lossy().lines().map(line => "{line}")
 }
 
 test "a recipe survives a power failure" {
@@ -53,12 +66,33 @@ test "WAIT holds back the commands after it until the chamber has settled" {
   })
 }
 
-test "a shutdown isn't held up by a client that waits" {
+test "a shutdown isn't held up by a client that waits or watches" {
   with_server(() => {
     expect send("engineer", "PUMP\nWAIT") == "OK"
+    expect write_bytes("visitor", "WATCH\n", 100ms).bytes().starts_with("* ")
     since = checkpoint()
     send_sigterm()
     expect since.exit_codes() == [0]
     expect checkpoint().at - since.at < 1_500
+  })
+}
+
+test "WATCH shows each change until the chamber has settled" {
+  with_server(() => {
+    expect send("engineer", "PUMP") == "OK"
+    lines = send_until_ok("engineer", "WATCH")
+    expect lines.size > 20 and Set.of(lines).size == lines.size
+    expect lines[..lines.size - 1].all(line => line.starts_with("* ") and line.contains("=poor"))
+    expect lines.last() is some(last) and last.starts_with("OK ") and last.contains("vacuum=good")
+  })
+}
+
+test "the next line ends a WATCH" {
+  with_server(() => {
+    expect send("engineer", "PUMP") == "OK"
+    expect write_bytes("engineer", "WATCH\n", 100ms).bytes().starts_with("* ")
+
+    replies = send_until_ok("engineer", "SEAL").filter(line => not line.starts_with("* "))
+    expect replies.size == 2 and replies[0].starts_with("OK valve=pumping") and replies[1] == "OK"
   })
 }

@@ -6,7 +6,7 @@ import ./refusal { Refusal }
 import ./state { BatchId }
 import ./units { Percent, Reflectance, Wavelength }
 
-pub type Request = query(Query) | command(Command) | wait
+pub type Request = query(Query) | command(Command) | wait | watch
 
 pub type Query =
   | status
@@ -31,6 +31,7 @@ pub fn parse(line: [u8]) -> Request {
   match words[..] {
     ["status"] => :query(:status)
     ["wait"] => :wait
+    ["watch"] => :watch
     ["pump"] => by_hand(:set_valve(:pumping))
     ["seal"] => by_hand(:set_valve(:sealed))
     ["vent"] => by_hand(:set_valve(:venting))
@@ -62,9 +63,9 @@ pub fn parse(line: [u8]) -> Request {
 fn by_hand(control: Control) -> Request { :command(:operate(control)) }
 
 fn is_command(word: Str) -> Bool {
-  word is "status" | "wait" | "pump" | "seal" | "vent" | "heat" | "cool" | "load" | "unload"
-    | "curve" | "batches" | "open" | "close" | "resume" | "end" | "run" | "abort" | "layers"
-    | "recipe" | "recipes" | "delete"
+  word is "status" | "wait" | "watch" | "pump" | "seal" | "vent" | "heat" | "cool" | "load"
+    | "unload" | "curve" | "batches" | "open" | "close" | "resume" | "end" | "run" | "abort"
+    | "layers" | "recipe" | "recipes" | "delete"
 }
 
 fn parse_name(word: Str) -> RecipeName { RecipeName.of(word) else fail Refusal.bad_name }

@@ -47,6 +47,7 @@ fn respond(edit connection: listener.Connection, line: [u8]) -> Text {
     :command(command) =>
       database.change(rules.no_caller(), (state, _) => commands.run(edit state, command))
     :wait => wait_until_settled(edit connection)
+    :watch => watch(edit connection)
   }
 }
 
@@ -60,6 +61,26 @@ fn wait_until_settled(edit connection: listener.Connection) -> Text {
 
     news = database.watch(later => later.controller.is_settled())
     _ = connection.wait_for(news.key, 1s, () => news.is_due())
+  }
+}
+
+// Sends the status whenever it changes, until the chamber settles or the client sends more, and
+// returns the last one. A client that reads slowly skips ahead.
+fn watch(edit connection: listener.Connection) -> Text {
+  var last_sent = ""
+  loop {
+    controller = copy database.state().controller
+    status = replies.status(controller)
+    if controller.is_settled() { return "OK {status}" }
+    if listener.is_draining() { fail listener.EndReason.draining }
+    if status != last_sent { connection.send("* {status}\n") }
+    last_sent = status
+
+    connection.flush()
+    news = database.watch(later => replies.status(later.controller) != last_sent)
+    if connection.wait_for_input_or(news.key, 1s, () => news.is_due()) is :input {
+      return commands.answer(database.state(), :status)
+    }
   }
 }
 
