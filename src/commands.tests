@@ -309,3 +309,82 @@ test "there's room for 1,000 recipes of up to 100 layers" {
   expect send(edit state, "RECIPE extra mgf2 550 min") == "ERR full"
   expect send(edit state, "RECIPE 7 sio2 550 min") == "OK"
 }
+
+// ## An engineer who does things at random
+
+type Used = mgf2 | tio2
+
+type Action =
+  | pump
+  | seal
+  | vent
+  | heat(Used)
+  | cool(Used)
+  | open(Used)
+  | close
+  | resume
+  | end
+  | run
+  | abort
+  | pass(u8)
+
+type Actions = List<Action> where it.size <= 30
+
+// Returns the line for a command, or none to let time pass.
+fn line_for(action: Action) -> Text? {
+  match action {
+    :heat(used) => "HEAT {used.name}"
+    :cool(used) => "COOL {used.name}"
+    :open(used) => "OPEN {used.name} 400 {if used is :mgf2 { "min" } else { "max" }}"
+    :run => "RUN pair"
+    :pass(_) => none
+    :pump | :seal | :vent | :close | :resume | :end | :abort => "{action}".trim_prefix(":")
+  }
+}
+
+// What a thickness gauge beside the lenses would have counted, layer by layer.
+data Deposit { material: Text, picometers: Int = 0 }
+
+// Lets one tick pass, and adds what came through the shutter to the model. It goes by the reported
+// rate, and never reads a thickness.
+fn pass_and_measure(edit state: State, edit deposits: List<Deposit>) {
+  was_open = state.controller.chamber.shutter is :open
+  pass(edit state, 1)
+  if was_open and state.controller.chamber.gain() is some(gain) {
+    deposits[deposits.size - 1].picometers += gain.units
+  }
+
+  note_new_layer(state, edit deposits)
+}
+
+fn note_new_layer(state: State, edit deposits: List<Deposit>) {
+  coating = state.controller.chamber.coating else panic("the lenses stay loaded")
+  if coating.unfinished is some(top) and deposits.size == coating.layers.size {
+    deposits.push(Deposit { material: top.step.material.name })
+  }
+}
+
+test "whatever the engineer does, the record is what was deposited and the lenses can come out" (
+  actions: Actions,
+) {
+  var state = ready_state(), deposits = List<Deposit>()
+  send_all(edit state, ["RECIPE pair tio2 400 max, mgf2 400 min", "HEAT tio2", "WAIT"])
+  for action in actions {
+    if line_for(action) is some(line) { expect send(edit state, line) != "ERR unknown" }
+    note_new_layer(state, edit deposits)
+    for _ in 0..if action is :pass(tens) { 10 * Int(tens) } else { 20 } {
+      pass_and_measure(edit state, edit deposits)
+    }
+  }
+
+  for line in ["ABORT", "END"] { _ = send(edit state, line) }
+  send_all(edit state, ["COOL mgf2", "COOL tio2", "WAIT", "VENT", "WAIT", "UNLOAD"])
+
+  layers = state.coating(1).layers
+  expect layers.map(layer => layer.step.material.name) == deposits.map(it => it.material[..])
+  for at, layer in layers {
+    // No rate is reported for the tick in which the signal closes the shutter.
+    unseen = layer.thickness.units - deposits[at].picometers
+    expect if layer.ending is :signal { 0 < unseen <= 100 } else { unseen == 0 }
+  }
+}

@@ -1,7 +1,10 @@
 // These tests run the real main on a simulated network, disk and clock.
+import tasks
 import server/scenarios {
-  checkpoint, power_loss, send_sigterm, set_disk_fault, start, write_bytes, write_bytes_until,
+  checkpoint, kill, power_loss, send_sigterm, set_disk_fault, start, wait, write_bytes,
+  write_bytes_until,
 }
+import ./units { Nanometers }
 
 with scenarios
 
@@ -94,5 +97,126 @@ test "the next line ends a WATCH" {
 
     replies = send_until_ok("engineer", "SEAL").filter(line => not line.starts_with("* "))
     expect replies.size == 2 and replies[0].starts_with("OK valve=pumping") and replies[1] == "OK"
+  })
+}
+
+// ## Crashes and races
+
+fn send_all(requests: [Str]) {
+  for request in requests { expect send("engineer", request).starts_with("OK") }
+}
+
+// Leaves a layer of mgf2 partly grown, with its shutter closed.
+fn grow_part_of_a_layer() {
+  send_all(["LOAD crown", "PUMP", "WAIT", "HEAT mgf2", "WAIT", "OPEN mgf2 550 min", "CLOSE"])
+}
+
+// Returns each layer's thickness, and what ended it.
+fn layers(connection: Str) -> List<(Nanometers, Text)> {
+  send(connection, "LAYERS").lines()[1..].map(line => {
+    [_, thickness, _, ending, ..] = line.words().list()[..] else panic("that isn't a layer")
+    (Nanometers.read(thickness) else panic("that isn't a thickness"), "{ending}")
+  })
+}
+
+test "a growing layer goes on from its thickness after the server stops, however long for" {
+  scenarios.run(main, settings: ["--port", "8090", "--speed", "20"], () => {
+    grow_part_of_a_layer()
+    send_all(["RESUME"])
+    wait(2s)
+    (before, _) = layers("engineer")[0]
+    expect before > 20
+
+    match each(0..3) {
+      0 => kill()
+      1 => power_loss()
+      else => send_sigterm()
+    }
+
+    wait(1m)
+    start([])
+
+    // It grows by 2 nm at most in each 100 ms, and did so for a moment on either side of the stop.
+    (after, ending) = layers("after")[0]
+    expect before <= after <= before + 6 and ending == "unfinished"
+  })
+}
+
+test "the chamber stands still while its disk is full, and then goes on" {
+  with_server(() => {
+    grow_part_of_a_layer()
+    send_all(["RESUME"])
+    set_disk_fault(:full)
+    before = layers("engineer")
+    wait(10s)
+    expect layers("engineer") == before and before[0].1 == "unfinished"
+
+    set_disk_fault(:ok)
+    send_all(["WAIT"])
+    [(thickness, "signal")] = layers("engineer")[..] else panic("the layer should be finished")
+    expect 99.715 < thickness < 100.3
+  })
+}
+
+// This runs many times, each with a different fault inside `simulate`: a crash, a power loss, a
+// full disk or a failed sync, at each write and sync in turn.
+test "whatever fails during a recipe, nothing that was seen is lost and each layer is laid once" {
+  scenarios.run(main, settings: ["--port", "8090", "--speed", "1000"], () => {
+    send_all(["RECIPE two mgf2 550 min, mgf2 550 max", "LOAD crown", "PUMP", "WAIT", "RUN two"])
+    seen = simulate(() => {
+      wait(100ms)
+      send("visitor", "STATUS")
+    })
+
+    // The fault may have cut the visitor off.
+    if seen.cut_text("thickness=").1 is some(rest) {
+      at = if seen.contains("layers=0") { 0 } else { 1 }
+      expect Nanometers.read(rest.cut(' ').0) is some(was) and layers("after")[at].0 >= was
+    }
+
+    expect send("after", "WAIT").contains("valve=venting")
+    [(first, "signal"), (second, "signal")] = layers("after")[..] else panic("wrong layers")
+    expect 99.715 < first < 100.3 and 199.431 < first + second < 200.1
+  })
+}
+
+test "whatever fails, unloaded lenses are either on record or still in the chamber" {
+  with_server(() => {
+    send_all(["LOAD flint"])
+    curve = send("engineer", "CURVE")
+    reply = simulate(() => send("engineer", "UNLOAD"))
+
+    (inside, recorded) = (send("after", "CURVE"), send("after", "CURVE 1"))
+    was_saved = recorded == curve and inside.starts_with("ERR empty ")
+    was_dropped = inside == curve and recorded.starts_with("ERR missing ")
+    expect was_saved or (was_dropped and not reply.starts_with("OK"))
+  })
+}
+
+// Sends each request from its own client, all at once, and returns how each reply begins.
+fn race(requests: [Str]) -> List<Text> {
+  tasks.map_index(requests.size, at => {
+    send("client-{at}", requests[at]).words().list().first_items(2).join(" ")
+  })
+}
+
+test "when one client heats a source as another vents, only one of them succeeds" {
+  with_server(() => {
+    send_all(["PUMP", "WAIT"])
+    outcome = simulate(only: [], () => race(["HEAT mgf2", "VENT"]))
+    expect outcome == ["OK", "ERR hot"] or outcome == ["ERR air", "OK"]
+  })
+}
+
+test "when clients open shutters at once, only one opens, and its layer is the one recorded" {
+  with_server(() => {
+    send_all(["LOAD crown", "PUMP", "WAIT", "HEAT mgf2", "HEAT sio2", "HEAT tio2", "WAIT"])
+    steps = ["mgf2 550 hand", "sio2 550 hand", "tio2 550 hand"]
+    outcome = simulate(only: [], () => race(steps.map(step => "OPEN {step}").map(line => line[..])))
+    expect outcome.sorted() == ["ERR unfinished", "ERR unfinished", "OK"]
+
+    record = send("engineer", "LAYERS")
+    expect record.starts_with("OK 1\n")
+    expect outcome.find("OK") is some(winner) and record.ends_with(steps[winner])
   })
 }
