@@ -1,0 +1,131 @@
+#!/usr/bin/env python3
+# Drives the built server over real sockets, at its largest sizes. The test runner sets PROGRAM and PORT.
+import math, os, socket, subprocess, threading, time
+
+PORT = int(os.environ["PORT"])
+CAUCHY = {"crown": (1.5046, 0.0042), "mgf2": (1.370, 0.0027), "sio2": (1.448, 0.0035), "tio2": (2.2, 0.045)}
+
+
+def start_server():
+    command = [os.environ["PROGRAM"], "--port", str(PORT), "--speed", "1000"]
+    process = subprocess.Popen(command, stdout=subprocess.PIPE)
+    assert process.stdout.readline().startswith(b"listening"), "the server didn't start"
+    return process
+
+
+class Client:
+    def __init__(self):
+        self.socket = socket.create_connection(("127.0.0.1", PORT), timeout=120)
+        self.lines = self.socket.makefile()
+
+    def read(self):
+        return self.lines.readline().rstrip("\n")
+
+    def send(self, request):
+        self.socket.sendall(request.encode() + b"\n")
+        return self.read()
+
+    def do(self, *requests):
+        for request in requests:
+            reply = self.send(request)
+            assert reply.startswith("OK"), f"{request[:40]} gave {reply}"
+        return reply
+
+    def rows(self, request):
+        return [self.read().split() for _ in range(int(self.do(request).split()[1]))]
+
+
+def reflectance(layers, wavelength):
+    """The textbook product of characteristic matrices, for rows of LAYERS on crown glass."""
+    index = lambda name: CAUCHY[name][0] + CAUCHY[name][1] / (wavelength / 1000) ** 2
+    b, c = 1, index("crown")
+    for _, thickness, _, _, material, *_ in layers:
+        n = index(material)
+        phase = 2 * math.pi * n * float(thickness) / wavelength
+        cos, i_sin = math.cos(phase), 1j * math.sin(phase)
+        b, c = cos * b + i_sin / n * c, i_sin * n * b + cos * c
+    return 100 * abs((b - c) / (b + c)) ** 2
+
+
+def longest_recipe_survives_a_kill():
+    global server
+    # Half waves don't add up to a mirror, so the signal stays strong to the last layer.
+    steps = ["tio2 400 max", "tio2 400 min"] * 15 + ["mgf2 400 min", "mgf2 400 max"] * 35
+    engineer = Client()
+    engineer.do("RECIPE long " + ", ".join(steps), "LOAD crown", "RUN long")
+    before = []
+    while len(before) < 10:
+        time.sleep(0.05)
+        before = engineer.rows("LAYERS")
+
+    server.kill()
+    server.wait()
+    server = start_server()
+
+    watchers = [Client() for _ in range(100)]
+    for watcher in watchers:
+        watcher.socket.sendall(b"WATCH\n")
+
+    # A client that has nothing more to say still gets its reply.
+    waiter = Client()
+    waiter.socket.sendall(b"WAIT\n")
+    waiter.socket.shutdown(socket.SHUT_WR)
+    assert waiter.read().startswith("OK valve=venting")
+    for watcher in watchers:
+        assert next(line for line in watcher.lines if line[0] != "*").startswith("OK valve=venting")
+
+    engineer = Client()
+    curve = engineer.rows("UNLOAD")
+    layers = engineer.rows("LAYERS 1")
+    assert [" ".join(layer[4:]) for layer in layers] == steps
+    assert layers[:len(before) - 1] == before[:-1]
+    assert float(layers[len(before) - 1][1]) >= float(before[-1][1])
+    assert [int(wavelength) for wavelength, _ in curve] == list(range(380, 781, 10))
+    for wavelength, percent in curve:
+        assert abs(float(percent) - reflectance(layers, int(wavelength))) < 0.0001, wavelength
+
+
+def tables_fill_up():
+    steps = ", ".join(["al2o3 780 rise 100.0000"] * 100)
+    save = lambda names: Client().do(*(f"RECIPE {name:032} {steps}" for name in names))
+    savers = [threading.Thread(target=save, args=[range(first, 999, 20)]) for first in range(20)]
+    for saver in savers:
+        saver.start()
+    for saver in savers:
+        saver.join()
+
+    engineer = Client()
+    assert len(engineer.rows("RECIPES")) == 1000
+    assert engineer.send("RECIPE extra mgf2 550 min").startswith("ERR full ")
+
+    # Several clients share the work, so that their commands share syncs.
+    def cycle():
+        client = Client()
+        while True:
+            client.send("LOAD crown")
+            reply = client.send("UNLOAD")
+            if reply.startswith("OK"):
+                for _ in range(41):
+                    client.read()
+            elif not reply.startswith("ERR empty "):
+                return
+
+    cyclers = [threading.Thread(target=cycle) for _ in range(8)]
+    for cycler in cyclers:
+        cycler.start()
+    for cycler in cyclers:
+        cycler.join()
+
+    assert engineer.rows("BATCHES") == [[str(number)] for number in range(1, 10_001)]
+    assert engineer.send("UNLOAD").startswith("ERR full ")
+    assert engineer.do("DELETE BATCH 2", "UNLOAD") == "OK 41 batch=10001"
+
+
+server = start_server()
+try:
+    longest_recipe_survives_a_kill()
+    tables_fill_up()
+    server.terminate()
+    assert server.wait(10) == 0, "the server didn't stop cleanly"
+finally:
+    server.kill()
