@@ -12,6 +12,7 @@ fn respond(edit state: State, line: Str) -> Text {
   match protocol.parse(line) {
     :query(query) => answer(state, query)
     :command(command) => run(edit state, command)
+    :quit => "OK"
     :wait | :watch => {
       while not state.controller.is_settled() { pass(edit state, 1) }
       answer(state, :status)

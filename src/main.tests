@@ -100,6 +100,14 @@ test "the next line ends a WATCH" {
   })
 }
 
+test "QUIT closes the connection, and the chamber carries on" {
+  with_server(() => {
+    reply = write_bytes("engineer", "PUMP\nQUIT\nVENT\n", 1s)
+    expect reply.bytes() == "OK\nOK\n" and reply.is_closed()
+    expect send("visitor", "WAIT").contains("vacuum=good")
+  })
+}
+
 // ## Crashes and races
 
 fn send_all(requests: [Str]) {

@@ -6,7 +6,7 @@ import ./refusal { Refusal }
 import ./state { BatchId }
 import ./units { Percent, Reflectance, Wavelength }
 
-pub type Request = query(Query) | command(Command) | wait | watch
+pub type Request = query(Query) | command(Command) | wait | watch | quit
 
 pub type Query =
   | status
@@ -32,6 +32,7 @@ pub fn parse(line: [u8]) -> Request {
     ["status"] => :query(:status)
     ["wait"] => :wait
     ["watch"] => :watch
+    ["quit"] => :quit
     ["pump"] => by_hand(:set_valve(:pumping))
     ["seal"] => by_hand(:set_valve(:sealed))
     ["vent"] => by_hand(:set_valve(:venting))
@@ -63,7 +64,7 @@ pub fn parse(line: [u8]) -> Request {
 fn by_hand(control: Control) -> Request { :command(:operate(control)) }
 
 fn is_command(word: Str) -> Bool {
-  word is "status" | "wait" | "watch" | "pump" | "seal" | "vent" | "heat" | "cool" | "load"
+  word is "status" | "wait" | "watch" | "quit" | "pump" | "seal" | "vent" | "heat" | "cool" | "load"
     | "unload" | "curve" | "batches" | "open" | "close" | "resume" | "end" | "run" | "abort"
     | "layers" | "recipe" | "recipes" | "delete"
 }

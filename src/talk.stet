@@ -37,17 +37,20 @@ pub fn handle_connection(edit connection: listener.Connection) {
       }
     }
 
-    connection.send("{reply}\n")
+    text = reply else return connection.send("OK\n")
+    connection.send("{text}\n")
   }
 }
 
-fn respond(edit connection: listener.Connection, line: [u8]) -> Text {
+// Returns none if the client has finished.
+fn respond(edit connection: listener.Connection, line: [u8]) -> Text? {
   match protocol.parse(line) {
     :query(query) => commands.answer(database.state(), query)
     :command(command) =>
       database.change(rules.no_caller(), (state, _) => commands.run(edit state, command))
     :wait => wait_until_settled(edit connection)
     :watch => watch(edit connection)
+    :quit => none
   }
 }
 
