@@ -81,9 +81,12 @@ fn watch(edit connection: listener.Connection) -> Text {
 
     connection.flush()
     news = database.watch(later => replies.status(later.controller) != last_sent)
-    if connection.wait_for_input_or(news.key, 1s, () => news.is_due()) is :input {
-      return commands.answer(database.state(), :status)
+    woken_by = connection.wait_for_input_or(news.key, 1s, () => news.is_due()) catch :closed {
+      // The client may only have closed its sending side, and still be waiting for the reply.
+      return wait_until_settled(edit connection)
     }
+
+    if woken_by is :input { return commands.answer(database.state(), :status) }
   }
 }
 

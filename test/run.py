@@ -67,11 +67,12 @@ def longest_recipe_survives_a_kill():
         watcher.socket.sendall(b"WATCH\n")
 
     # A client that has nothing more to say still gets its reply.
-    waiter = Client()
-    waiter.socket.sendall(b"WAIT\n")
-    waiter.socket.shutdown(socket.SHUT_WR)
-    assert waiter.read().startswith("OK valve=venting")
-    for watcher in watchers:
+    for request in [b"WAIT\n", b"WATCH\n"]:
+        watchers.append(Client())
+        watchers[-1].socket.sendall(request)
+        watchers[-1].socket.shutdown(socket.SHUT_WR)
+
+    for watcher in reversed(watchers):
         assert next(line for line in watcher.lines if line[0] != "*").startswith("OK valve=venting")
 
     engineer = Client()
