@@ -100,7 +100,8 @@ pub fn Chamber.unload(edit self) -> Coating {
 // ## Layers
 
 pub fn Chamber.begin_layer(edit self, step: Step) {
-  claim if succeeds { @shutter is :open }
+  claim if succeeds { @shutter is :open and @coating?.unfinished?.step == step }
+  claim if fails { self == old self }
 
   var coating = @loaded()
   coating.begin_layer(step)
@@ -147,6 +148,13 @@ pub fn Chamber.tick(edit self, jolt: Jolt) {
   // An open shutter stays open for as long as the vacuum is good and the layer is unfinished.
   claim if old @shutter is :open {
     (@shutter is :open) == (@vessel.pressure <= 0.005 and @coating?.unfinished is not none)
+  }
+
+  // Meanwhile the layer grows, a little at a time.
+  claim if @shutter is :open {
+    old @coating?.unfinished is some(was)
+      and @coating?.unfinished is some(top)
+      and was.thickness < top.thickness <= was.thickness + 0.1
   }
 
   @vessel.tick()

@@ -75,6 +75,11 @@ pub fn Coating.begin_layer(edit self, step: Step) {
     old @unfinished is none and @unfinished is some(top) and top.step == step and top.thickness == 0
   }
 
+  // The monitor starts afresh, from the reflection of the layers beneath.
+  claim if succeeds {
+    @unfinished?.monitor == Monitor((old self).stack().reflectance(step.wavelength))
+  }
+
   if @unfinished is not none { fail Refusal.unfinished }
   if @layers.size >= max_layers { fail Refusal.too_many_layers }
 
@@ -109,11 +114,13 @@ pub fn Coating.grow(edit self, gain: Gain) {
     }
   }
 
-  // That reading is the reflection of the whole stack, as it now stands.
+  // That reading is the reflection of the whole stack as it now stands, and the monitor keeps it.
   claim if old @unfinished is some(was) {
     signal = @stack().reflectance(was.step.wavelength)
     match @unfinished {
       some(top) => top.monitor.latest == signal
+        and top.monitor.lowest == min(was.monitor.lowest, signal)
+        and top.monitor.highest == max(was.monitor.highest, signal)
       none => @layers.last() is some(layer) and layer.signal == signal
     }
   }
