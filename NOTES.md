@@ -14,3 +14,20 @@ SPEC.md is a brief, so these were decided here. The owner may want them otherwis
 5. A layer is cut off at the signal that I chose: not before it, and as soon as it's seen.
 6. A recipe lays each of its layers once, in its order, however often it's interrupted.
 7. The curve that I get is the reflection of the layers that were really deposited.
+
+## Other rules
+- Light meets the glass head-on, nothing absorbs it, and the curve is for one coated face.
+- The test glass gets exactly the lenses' layers. It's read without noise, to 0.0001%, every tenth of a second of chamber time.
+- The rate stays within a quarter of the material's usual one, and differs from run to run.
+- A turning point shows only once the signal has turned back, so such a layer ends slightly past it. A turn that's within 0.01% of where the signal started doesn't count.
+- A layer is refused as `flat` if its signal would swing by under 0.05%, and as `unreachable` unless its level is at least 0.01% inside the swing.
+- A recipe finds that out only when it gets to the step. It then turns the sources off, and shows `run=stuck:` and the reason until it's aborted.
+- A source can be turned on only at 1 Pa or less, with the vent shut. Its shutter opens only at its working temperature, and turning it off closes the shutter.
+- Only one shutter is open at a time. One that closed because the vacuum was lost shows as `tripped`, and stays closed until `RESUME`.
+- While a recipe runs, `CLOSE` and `ABORT` are the only controls that work. While it's paused, all do but `OPEN`, `RUN` and `UNLOAD`, and `END` counts as finishing its step.
+- `ABORT` closes the shutter, and leaves the pump, the sources and an unfinished layer as they are.
+- Saving a recipe replaces any of that name. A run keeps the one that it started with, and adds to any layers that are already there.
+- Lenses can't be unloaded with a layer unfinished.
+- The chamber's time also stands still while its disk is failing. A slow disk slows it down.
+- A coating has at most 100 layers, and a line 4,096 bytes. There's room for 1,000 recipes and 10,000 batches, and nothing is removed to make more. A batch's number is never used again.
+- A connection that's silent for an hour between requests is closed.
