@@ -58,12 +58,19 @@ pub fn Chamber.is_settled(self) -> Bool { @shutter is not :open and @vessel.is_s
 
 // What the layer gains in a tick at the present rate, if its shutter is open.
 pub fn Chamber.gain(self) -> Gain? {
+  claim (result is not none) == (@shutter is :open)
+  claim if result is some(gain) {
+    @coating?.unfinished is some(top) and top.step.material.may_gain(gain)
+  }
+
   if @shutter is not :open { return none }
   gain_at((try @coating?.unfinished).step.material, @drift)
 }
 
+// This rounds toward the usual gain, so that rounding never takes the rate past the drift's limit.
 fn gain_at(material: Material, drift: Drift) -> Gain {
-  Nanometers.units(material.rate.units * (10_000 + drift) / 100_000)
+  usual = material.rate.units / 10
+  Nanometers.units(usual + usual * drift / 10_000)
 }
 
 // ## The vessel
@@ -155,6 +162,14 @@ pub fn Chamber.tick(edit self, jolt: Jolt) {
     old @coating?.unfinished is some(was)
       and @coating?.unfinished is some(top)
       and was.thickness < top.thickness <= was.thickness + 0.1
+  }
+
+  // **Rate.** It gains just what the chamber then reports.
+  claim if @shutter is :open {
+    old @coating?.unfinished is some(was)
+      and @coating?.unfinished is some(top)
+      and @gain() is some(gain)
+      and top.thickness == was.thickness + gain
   }
 
   @vessel.tick()

@@ -21,6 +21,11 @@ pub table Material | working_temperature: Celsius | rate: Rate | index: Cauchy {
   tio2             | 1_900                        | 0.25       | Cauchy { a: 2.200, b: 0.0450 }
 }
 
+// Whether growing this much in a tenth of a second is within a quarter of the usual rate.
+pub spec fn Material.may_gain(self, gain: Nanometers) -> Bool {
+  3 * @rate <= 4 * (10 * gain) <= 5 * @rate
+}
+
 pub const material_count = Material.all.size
 
 pub table Glass | index: Cauchy {
