@@ -172,6 +172,11 @@ pub fn Chamber.tick(edit self, jolt: Jolt) {
       and top.thickness == was.thickness + gain
   }
 
+  // **Cutoff.** The layer ends at the first reading that meets its cutoff, or else at 5,000 nm.
+  claim if old @shutter is :open and @vessel.pressure <= 0.005 {
+    old @coating is some(earlier) and @coating is some(later) and later.has_grown_from(earlier)
+  }
+
   @vessel.tick()
   if @shutter is not :open { return }
   if not @vessel.has_good_vacuum() {

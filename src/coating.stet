@@ -76,6 +76,7 @@ pub fn Coating.begin_layer(edit self, step: Step) {
   }
 
   // The monitor starts afresh, from the reflection of the layers beneath.
+  claim if succeeds { @has_just_begun() }
   claim if succeeds {
     @unfinished?.monitor == Monitor((old self).stack().reflectance(step.wavelength))
   }
@@ -125,6 +126,11 @@ pub fn Coating.grow(edit self, gain: Gain) {
     }
   }
 
+  // What the chamber and the controller claim of a tick follows from this.
+  claim if old @unfinished is some(was) and was.step.material.may_gain(gain) {
+    @has_grown_from(old self)
+  }
+
   edit top = @unfinished else panic("a layer has begun")
   top.thickness = min(top.thickness + gain, max_thickness)
   @take_reading()
@@ -160,6 +166,68 @@ fn Coating.finish(edit self, ending: Ending) {
     signal: top.monitor.latest,
     ending,
   })
+}
+
+// ## Terms for claims
+
+// Whether this is `earlier` after one tick under an open shutter. The layer has grown at its rate,
+// and has ended if and only if its new reading met the cutoff or it got to 5,000 nm.
+pub spec fn Coating.has_grown_from(self, earlier: Coating) -> Bool {
+  was = earlier.unfinished else return false
+  if @layers == earlier.layers {
+    top = @unfinished else return false
+    signal = top.monitor.latest
+    return top.step == was.step
+      and earlier.may_read(top.thickness, signal)
+      and top.monitor.lowest == min(was.monitor.lowest, signal)
+      and top.monitor.highest == max(was.monitor.highest, signal)
+      and not was.monitor.is_due(was.step.cutoff, signal)
+      and top.thickness < 5_000
+  }
+
+  layer = @layers.last() else return false
+  is_due = was.monitor.is_due(was.step.cutoff, layer.signal)
+  @has_added(earlier.layers, was.step, layer.thickness)
+    and earlier.may_read(layer.thickness, layer.signal)
+    and (if is_due { layer.ending is :signal } else { layer.ending is :limit })
+    and (is_due or layer.thickness == 5_000)
+    and (@unfinished is none or @has_just_begun())
+}
+
+// Whether all that `earlier` had is exactly as it was, including what the monitor had seen.
+pub spec fn Coating.is_untouched_since(self, earlier: Coating) -> Bool {
+  @layers == earlier.layers
+    and (@unfinished == earlier.unfinished or (earlier.unfinished is none and @has_just_begun()))
+}
+
+// Whether the unfinished layer has no thickness yet, and its monitor has seen only what's beneath.
+pub spec fn Coating.has_just_begun(self) -> Bool {
+  @unfinished is some(top)
+    and top.thickness == 0
+    and @signal_beneath() is some(signal)
+    and top.monitor.latest == signal
+    and top.monitor.lowest == signal
+    and top.monitor.highest == signal
+}
+
+// Whether the unfinished layer could be this thick a tick from now, and would then give this
+// signal.
+spec fn Coating.may_read(self, thickness: Thickness, signal: Reflectance) -> Bool {
+  top = @unfinished else return false
+  (material, gain) = (top.step.material, thickness - top.thickness)
+  is_last_sliver = thickness == 5_000 and 10 * gain <= material.rate
+  (material.may_gain(gain) or is_last_sliver) and @signal_at(thickness) == signal
+}
+
+fn Coating.signal_at(self, thickness: Thickness) -> Reflectance? {
+  top = try @unfinished
+  thicker = Coating { ..self, unfinished: Unfinished { ..top, thickness } }
+  thicker.stack().reflectance(top.step.wavelength)
+}
+
+fn Coating.signal_beneath(self) -> Reflectance? {
+  top = try @unfinished
+  Coating { ..self, unfinished: none }.stack().reflectance(top.step.wavelength)
 }
 
 spec fn Coating.has_added(self, earlier: [Layer], step: Step, thickness: Nanometers) -> Bool {

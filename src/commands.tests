@@ -231,6 +231,14 @@ test "a running recipe has the controls until it's paused, and it resumes from a
     == ["signal al2o3 510 max", "signal zro2 510 min", "signal mgf2 510 min"]
 }
 
+test "a layer that nobody ends stops only at 5,000 nm, by hand or in a recipe" {
+  var state = ready_state()
+  send_all(edit state, ["RECIPE thick mgf2 550 hand", each("OPEN mgf2 550 hand", "RUN thick")])
+  send_all(edit state, ["WAIT"])
+  expect endings(edit state) == ["limit mgf2 550 hand"]
+  expect state.coating(none).layers[0].thickness == 5_000
+}
+
 test "a recipe stops with its sources off at a step that couldn't be cut off" {
   var state = State.new()
   send_all(edit state, ["RECIPE a mgf2 550 min, sio2 550 rise 50", "LOAD crown", "RUN a", "WAIT"])

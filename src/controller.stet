@@ -143,6 +143,23 @@ pub fn Controller.tick(edit self, jolt: Jolt) {
       and @chamber.vessel.is_vented()
   }
 
+  // **Cutoff.** With a recipe or without, a layer grows only through an open shutter and a good
+  // vacuum, and ends only at the first reading that meets its cutoff, or else at 5,000 nm.
+  claim if old @chamber.coating is some(earlier) {
+    is_depositing = old @chamber.shutter is :open and @chamber.vessel.pressure <= 0.005
+    @chamber.coating is some(later)
+      and if is_depositing {
+        later.has_grown_from(earlier)
+      } else {
+        later.is_untouched_since(earlier)
+      }
+  }
+
+  // Nor does a recipe hold a layer up.
+  claim if old @chamber.shutter is :open and @chamber.vessel.pressure <= 0.005 {
+    @chamber.shutter is :open or @chamber.coating?.layers != old @chamber.coating?.layers
+  }
+
   @chamber.tick(jolt)
   run = @run else return
   if run.progress is not :running { return }
@@ -159,6 +176,11 @@ pub fn Controller.tick(edit self, jolt: Jolt) {
 // Does whatever brings this step nearer, from any state that the engineer left the chamber in. With
 // no step left, it heads for a vented chamber.
 fn steer(edit chamber: Chamber, next: Step?) {
+  // It may begin a layer, but only the signal ends one.
+  claim if old chamber.coating is some(earlier) {
+    chamber.coating is some(later) and later.is_untouched_since(earlier)
+  }
+
   cool_all_but(edit chamber, next?.material)
   step = next else {
     if not chamber.vessel.has_hot_source() { chamber.set_valve(:venting) }
