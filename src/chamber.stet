@@ -119,15 +119,22 @@ pub fn Chamber.begin_layer(edit self, step: Step) {
 
 pub fn Chamber.resume_layer(edit self) {
   // An interrupted layer can always go on, once the vacuum and its source are back.
-  claim succeeds
-    == (old @coating?.unfinished is some(top)
-      and (old @vessel).has_good_vacuum()
-      and (old @vessel).is_evaporating(top.step.material))
+  claim succeeds == (old self).can_resume()
   claim if succeeds { @shutter is :open }
 
   top = @loaded().unfinished else fail Refusal.no_layer
   @check_ready(top.step.material)
   @shutter = :open
+}
+
+// This spells out what the vessel's own tests mean, so that a slip in one of them is caught.
+pub spec fn Chamber.can_resume(self) -> Bool {
+  top = @coating?.unfinished else return false
+  source = @vessel.sources[Int(top.step.material)]
+  @vessel.pressure <= 0.005
+    and @vessel.valve is not :venting
+    and source.is_on
+    and source.temperature == top.step.material.working_temperature
 }
 
 fn Chamber.check_ready(self, material: Material) {

@@ -154,6 +154,8 @@ pub fn Coating.end_layer(edit self) {
     @layers == old @layers
   }
 
+  claim if succeeds { @is_ended_by_hand(old self) }
+
   if @unfinished is none { fail Refusal.no_layer }
   @finish(:hand)
 }
@@ -192,6 +194,16 @@ pub spec fn Coating.has_grown_from(self, earlier: Coating) -> Bool {
     and (if is_due { layer.ending is :signal } else { layer.ending is :limit })
     and (is_due or layer.thickness == 5_000)
     and (@unfinished is none or @has_just_begun())
+}
+
+// Whether this is `earlier` with its unfinished layer recorded just as it stood.
+pub spec fn Coating.is_ended_by_hand(self, earlier: Coating) -> Bool {
+  was = earlier.unfinished else return false
+  layer = @layers.last() else return false
+  @has_added(earlier.layers, was.step, was.thickness)
+    and layer.signal == was.monitor.latest
+    and layer.ending is :hand
+    and @unfinished is none
 }
 
 // Whether all that `earlier` had is exactly as it was, including what the monitor had seen.

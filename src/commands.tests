@@ -155,6 +155,16 @@ test "however a layer is interrupted, it resumes from the thickness that it had 
   expect 99.715 < layer.thickness < 100.3
 }
 
+test "a shutter that has tripped stays closed when the vacuum comes back" {
+  var state = ready_state()
+  send_all(edit state, ["OPEN mgf2 550 min", "SEAL", "WAIT"])
+  reached = state.coating(none)
+  send_all(edit state, ["PUMP", "WAIT"])
+  pass(edit state, 100)
+  expect field(state, "vacuum") == "good" and field(state, "shutter") == "tripped"
+  expect state.coating(none) == reached
+}
+
 test "END records a layer as it stands" {
   var state = ready_state()
   expect send(edit state, "OPEN mgf2 550 hand") == "OK"
@@ -229,6 +239,23 @@ test "a running recipe has the controls until it's paused, and it resumes from a
   send_all(edit state, ["RESUME", "WAIT"])
   expect endings(edit state)
     == ["signal al2o3 510 max", "signal zro2 510 min", "signal mgf2 510 min"]
+}
+
+test "pausing or aborting a recipe leaves its layer unfinished, and the layer resumes from there" {
+  var state = ready_state()
+  send_all(edit state, ["RECIPE single mgf2 550 min", "RUN single"])
+  pass(edit state, 500)
+  reached = state.coating(none)
+  expect reached.unfinished is some(top) and 30 < top.thickness < 60
+
+  send_all(edit state, each([["CLOSE"][..], ["ABORT"], ["CLOSE", "ABORT"]]))
+  pass(edit state, 500)
+  expect state.coating(none) == reached
+  expect field(state, "valve") == "pumping" and field(state, "mgf2") == "on:1250"
+
+  send_all(edit state, ["RESUME", "WAIT"])
+  expect endings(edit state) == ["signal mgf2 550 min"]
+  expect 99.715 < state.coating(none).layers[0].thickness < 100.3
 }
 
 test "a layer that nobody ends stops only at 5,000 nm, by hand or in a recipe" {

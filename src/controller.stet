@@ -45,6 +45,13 @@ pub type Controller { pub readonly chamber: Chamber = Chamber(), pub readonly ru
     }
   }
 
+  // **Resuming.** Starting or aborting a run leaves the layers, and what the monitor has seen of
+  // them, exactly as they were. The methods that are left out say what they do to a layer.
+  claim every method except [operate, unload, tick] { @chamber.coating == old @chamber.coating }
+
+  // Nothing but time changes the pressure or a temperature, so no interlock can be hurried.
+  claim every method except [tick] { @chamber.vessel.reads_as(old @chamber.vessel) }
+
 pub Controller is store.Row
 
 // Only claims use this.
@@ -77,6 +84,45 @@ pub fn Controller.operate(edit self, control: Control) {
     succeeds and @chamber.shutter is :closed and not @is_running()
   }
 
+  // A refused control changes nothing.
+  claim if fails { self == old self }
+
+  // **Resuming.** Only these three touch the coating, so no interruption does.
+  claim if control is not (:load(_) | :open(_) | :end) { @chamber.coating == old @chamber.coating }
+
+  claim if succeeds and control is :load(glass) {
+    old @chamber.coating is none
+      and @chamber.coating is some(bare)
+      and bare.glass == glass
+      and bare.layers.is_empty()
+      and bare.unfinished is none
+  }
+
+  claim if succeeds and control is :open(step) {
+    old @chamber.coating is some(earlier)
+      and @chamber.coating is some(later)
+      and later.is_untouched_since(earlier)
+      and earlier.unfinished is none
+      and later.unfinished?.step == step
+      and @chamber.shutter is :open
+  }
+
+  claim if succeeds and control is :end {
+    old @chamber.coating is some(earlier)
+      and @chamber.coating is some(later)
+      and later.is_ended_by_hand(earlier)
+  }
+
+  // An interrupted layer can always go on, once the vacuum and its source are back.
+  claim if control is :resume and old @run is none {
+    succeeds == (old @chamber).can_resume() and (fails or @chamber.shutter is :open)
+  }
+
+  // A shutter that has closed or tripped doesn't open unless it's asked to.
+  claim if old @chamber.shutter is not :open and @chamber.shutter is :open {
+    control is :open(_) | :resume
+  }
+
   if @is_running() and control is not :close { fail Refusal.running }
   match control {
     :set_valve(valve) => @chamber.set_valve(valve)
@@ -97,6 +143,12 @@ pub fn Controller.operate(edit self, control: Control) {
 }
 
 pub fn Controller.unload(edit self) -> Coating {
+  claim if succeeds {
+    old @chamber.coating == some(result) and @chamber.coating is none
+  }
+
+  claim if fails { self == old self }
+
   @check_no_run()
   @chamber.unload()
 }
@@ -117,6 +169,10 @@ pub fn Controller.start(edit self, name: RecipeName, take recipe: Recipe) {
 
 // Drops the rest of the recipe. An unfinished layer is left for the engineer.
 pub fn Controller.abort(edit self) {
+  claim fails == (old @run is none)
+  claim if succeeds { @run is none and @chamber.shutter is :closed }
+  claim @chamber.vessel == old @chamber.vessel
+
   if @run is none { fail Refusal.no_run }
   @chamber.close_shutter()
   @run = none
@@ -155,7 +211,14 @@ pub fn Controller.tick(edit self, jolt: Jolt) {
       }
   }
 
-  // Nor does a recipe hold a layer up.
+  claim if old @chamber.coating is none { @chamber.coating is none }
+
+  // Only a running recipe opens a shutter by itself.
+  claim if old @chamber.shutter is not :open and @chamber.shutter is :open {
+    old @run?.progress is some(:running)
+  }
+
+  // A recipe never holds a layer up.
   claim if old @chamber.shutter is :open and @chamber.vessel.pressure <= 0.005 {
     @chamber.shutter is :open or @chamber.coating?.layers != old @chamber.coating?.layers
   }
