@@ -272,6 +272,11 @@ test "a recipe stops with its sources off at a step that couldn't be cut off" {
   expect send(edit state, "STATUS").ends_with("recipe=a done=1/2 run=stuck:unreachable")
   expect not send(edit state, "STATUS").contains("=on:")
 
+  // Nothing can change the stack meanwhile, so trying the step again would only heat its source.
+  expect send(edit state, "RESUME") == "ERR unreachable"
+  send_all(edit state, ["CLOSE"])
+  expect field(state, "run") == "stuck:unreachable"
+
   send_all(edit state, ["ABORT", "VENT", "WAIT"])
   expect endings(edit state) == ["signal mgf2 550 min"]
   expect send(edit state, "ABORT") == "ERR no_run"

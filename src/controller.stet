@@ -45,6 +45,11 @@ pub type Controller { pub readonly chamber: Chamber = Chamber(), pub readonly ru
     }
   }
 
+  // A run that's stuck stays so until it's aborted.
+  claim every method except [abort, set_progress] {
+    if old @run?.progress is some(:stuck(reason)) { @run?.progress == Progress.stuck(reason) }
+  }
+
   // **Resuming.** Starting or aborting a run leaves the layers, and what the monitor has seen of
   // them, exactly as they were. The methods that are left out say what they do to a layer.
   claim every method except [operate, unload, tick] { @chamber.coating == old @chamber.coating }
@@ -137,7 +142,11 @@ pub fn Controller.operate(edit self, control: Control) {
       @chamber.close_shutter()
       if @is_running() { @set_progress(:paused) }
     }
-    :resume => if @run is none { @chamber.resume_layer() } else { @set_progress(:running) }
+    :resume => match @run?.progress {
+      none => @chamber.resume_layer()
+      some(:stuck(reason)) => fail reason
+      some(:paused | :running) => @set_progress(:running)
+    }
     :end => @chamber.end_layer()
   }
 }
