@@ -38,6 +38,14 @@ pub type Controller { pub readonly chamber: Chamber = Chamber(), pub readonly ru
     @chamber.coating is some(coating) and run.is_followed_by(coating)
   }
 
+  // There's room for all of its steps.
+  claim if @run is some(run) { run.layers_before + run.recipe.steps.size <= 100 }
+
+  // No control drops a run but ABORT.
+  claim every method except [abort, tick] {
+    if old @run is not none { @run is not none }
+  }
+
   // A run keeps the recipe that it started with, and its place in the coating.
   claim every method {
     if old @run is some(was) and @run is some(run) {
@@ -71,7 +79,11 @@ fn Run.is_followed_by(self, coating: Coating) -> Bool {
 
 pub fn Controller.new() -> Controller { Controller {} }
 
-pub fn Controller.is_running(self) -> Bool { @run is some(run) and run.progress is :running }
+pub fn Controller.is_running(self) -> Bool {
+  claim result == (@run?.progress is some(:running))
+
+  @run is some(run) and run.progress is :running
+}
 
 // Whether the chamber has done all that it was told to.
 pub fn Controller.is_settled(self) -> Bool { @chamber.is_settled() and not @is_running() }
@@ -123,6 +135,11 @@ pub fn Controller.operate(edit self, control: Control) {
     succeeds == (old @chamber).can_resume() and (fails or @chamber.shutter is :open)
   }
 
+  // A recipe can always be paused, and a paused one resumed.
+  claim if control is :close and (old self).is_running() { @run?.progress is some(:paused) }
+
+  claim if control is :resume and old @run?.progress is some(:paused) { succeeds and @is_running() }
+
   // A shutter that has closed or tripped doesn't open unless it's asked to.
   claim if old @chamber.shutter is not :open and @chamber.shutter is :open {
     control is :open(_) | :resume
@@ -169,6 +186,16 @@ pub fn Controller.start(edit self, name: RecipeName, take recipe: Recipe) {
     @run is some(run) and run.recipe == old recipe and @steps_done(run) == 0
   }
 
+  // A run starts on any lenses that have room for it, unless a layer or another run is unfinished.
+  claim succeeds
+    == (old @run is none
+      and old @chamber.coating is some(lenses)
+      and lenses.unfinished is none
+      and lenses.layers.size + (old recipe).steps.size <= 100)
+  claim if succeeds {
+    @is_running() and @run?.layers_before == @chamber.coating?.layers.size
+  }
+
   @check_no_run()
   coating = @chamber.loaded()
   if coating.unfinished is not none { fail Refusal.unfinished }
@@ -207,6 +234,16 @@ pub fn Controller.tick(edit self, jolt: Jolt) {
       and run.is_followed_by(coating)
       and @chamber.vessel.is_vented()
   }
+
+  // It stops short only at a step that couldn't be cut off, and then with every source off.
+  claim if (old self).is_running() and @run is some(run) and not @is_running() {
+    run.progress is :stuck(:flat | :unreachable)
+      and @chamber.shutter is not :open
+      and every source in @chamber.vessel.sources { not source.is_on }
+  }
+
+  // Until then, each tick brings its end nearer, so it never stalls or goes round in circles.
+  claim if (old self).is_running() and @is_running() { @work_left() < (old self).work_left() }
 
   // **Cutoff.** With a recipe or without, a layer grows only through an open shutter and a good
   // vacuum, and ends only at the first reading that meets its cutoff, or else at 5,000 nm.
@@ -272,7 +309,51 @@ fn steer(edit chamber: Chamber, next: Step?) {
 }
 
 fn cool_all_but(edit chamber: Chamber, kept: Material?) {
+  claim chamber.vessel.reads_as(old chamber.vessel)
+    and chamber.vessel.valve == old chamber.vessel.valve
+  claim every at, material in Material.all {
+    chamber.vessel.sources[at].is_on
+      == (kept == material and (old chamber).vessel.sources[at].is_on)
+  }
+
   for material in Material.all {
     if kept != material { chamber.cool(material) }
   }
+}
+
+// How far a run is from its end, with what matters most first. No part is ever negative, so this
+// can't go on falling forever.
+spec fn Controller.work_left(self) -> (Int, Int, Int, Int, Int, Int, Int) {
+  claim result.0 >= 0 and result.1 >= 0 and result.2 >= 0 and result.3 >= 0
+  claim result.4 >= 0 and result.5 >= 0 and result.6 >= 0
+
+  run = @run else return (0, 0, 0, 0, 0, 0, 0)
+  coating = @chamber.coating else return (0, 0, 0, 0, 0, 0, 0)
+  vessel = @chamber.vessel
+  done = coating.layers.size - run.layers_before
+  step = run.recipe.steps.get(done)
+    else return (
+      0,
+      vessel.sources.count(source => source.is_on),
+      vessel.sources.sum(source => max(source.temperature - 100, 0)),
+      one_unless(vessel.valve is :venting),
+      (101_325 - vessel.pressure).units,
+      0,
+      0,
+    )
+
+  source = vessel.sources[Int(step.material)]
+  (
+    run.recipe.steps.size - done,
+    (5_000 - (coating.unfinished?.thickness else 0)).units,
+    one_unless(vessel.valve is :pumping),
+    max(vessel.pressure - 0.005, 0).units,
+    one_unless(source.is_on),
+    (step.material.working_temperature - source.temperature).abs(),
+    one_unless(@chamber.shutter is :open),
+  )
+}
+
+spec fn one_unless(is_done: Bool) -> Int {
+  if is_done { 0 } else { 1 }
 }
