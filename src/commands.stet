@@ -1,10 +1,19 @@
 // Carries out a request on the State, and returns the reply. Nothing here waits.
+import ./coating { Coating }
 import ./protocol { Command, Query }
 import ./replies
-import ./state { State }
+import ./state { BatchId, State }
 
 // If this fails, the caller has to discard its edits.
 pub fn run(edit state: State, command: Command) -> Text {
+  // **Curve.** UNLOAD files the lenses that were in the chamber, and replies with their curve.
+  claim if succeeds and command is :unload {
+    id = state.last_batch
+    old state.controller.chamber.coating is some(lenses)
+      and state.batches.row(id) == lenses
+      and result == replies.listing(replies.curve(lenses), " batch={id}")
+  }
+
   match command {
     :operate(control) => state.controller.operate(control)
     :run(name) => state.controller.start(name, state.recipe(name))
@@ -22,6 +31,21 @@ pub fn run(edit state: State, command: Command) -> Text {
 }
 
 pub fn answer(state: State, query: Query) -> Text {
+  // **Curve.** CURVE and LAYERS describe the lenses that were asked for, if there are any.
+  claim if query is :curve(batch) {
+    match asked_for(state, batch) {
+      some(lenses) => succeeds and result == replies.listing(replies.curve(lenses))
+      none => fails
+    }
+  }
+
+  claim if query is :layers(batch) {
+    match asked_for(state, batch) {
+      some(lenses) => succeeds and result == replies.listing(replies.layers(lenses))
+      none => fails
+    }
+  }
+
   match query {
     :status => "OK {replies.status(state.controller)}"
     :layers(batch) => replies.listing(replies.layers(state.coating(batch)))
@@ -30,4 +54,8 @@ pub fn answer(state: State, query: Query) -> Text {
     :recipe(name) => replies.listing(replies.recipe(state.recipe(name)))
     :recipes => replies.listing(state.recipes.all().keys().map(name => "{name}"))
   }
+}
+
+spec fn asked_for(state: State, batch: BatchId?) -> Coating? {
+  if batch is some(id) { state.batches.row(id) } else { state.controller.chamber.coating }
 }

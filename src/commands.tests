@@ -176,6 +176,22 @@ test "END records a layer as it stands" {
   expect send(edit state, "END") == "ERR no_layer"
 }
 
+test "the curve includes an unfinished layer, whether it's growing or interrupted" {
+  var state = ready_state()
+  send_all(edit state, ["OPEN mgf2 550 min", "WAIT"])
+  beneath = send(edit state, "CURVE")
+  send_all(edit state, ["OPEN mgf2 550 max"])
+  pass(edit state, 500)
+
+  growing = send(edit state, "CURVE")
+  expect growing != beneath
+  expect field(state, "signal") is some(signal) and growing.contains("\n550 {signal}\n")
+  for line in ["CLOSE", "END"] {
+    send_all(edit state, [line])
+    expect send(edit state, "CURVE") == growing
+  }
+}
+
 test "unloading returns the finished curve, and keeps the batch until it's deleted" {
   var state = ready_state()
   send_all(edit state, ["OPEN mgf2 550 min", "WAIT"])

@@ -4,6 +4,7 @@ import ./controller { Controller, Run }
 import ./materials { Material }
 import ./recipes { Recipe, Step }
 import ./refusal { Refusal }
+import ./units { Wavelength }
 import ./vessel { Vessel }
 
 pub fn refused(reason: Refusal) -> Text { "ERR {reason.name} {reason.explanation}" }
@@ -51,6 +52,18 @@ fn vessel_text(vessel: Vessel) -> Text {
 }
 
 pub fn layers(coating: Coating) -> List<Text> {
+  // **Order.** The layers are listed from the glass up, and an unfinished one comes last.
+  claim result.size == coating.layers.size + (if coating.unfinished is none { 0 } else { 1 })
+  claim every at, layer in coating.layers {
+    result[at]
+      == "{at + 1} {layer.thickness} {layer.signal} {layer.ending.name} {step_text(layer.step)}"
+  }
+
+  claim if coating.unfinished is some(top) {
+    at = coating.layers.size
+    result[at] == "{at + 1} {top.thickness} {top.monitor.latest} unfinished {step_text(top.step)}"
+  }
+
   var lines = List<Text>()
   for at, layer in coating.layers {
     lines.push(
@@ -68,10 +81,19 @@ pub fn layers(coating: Coating) -> List<Text> {
 }
 
 pub fn curve(coating: Coating) -> List<Text> {
+  // **Curve.** Each line is the reflection of all that's on the glass, finished or not.
+  claim result.size == 41
+  claim every at in 0..41 { result[at] == curve_line(coating, 380 + 10 * at) }
+
   stack = coating.stack()
   var lines = List<Text>()
   for wavelength in 380..=780 by 10 { lines.push("{wavelength} {stack.reflectance(wavelength)}") }
   lines
+}
+
+// Only claims use this.
+fn curve_line(coating: Coating, wavelength: Wavelength) -> Text {
+  "{wavelength} {coating.stack().reflectance(wavelength)}"
 }
 
 pub fn recipe(saved: Recipe) -> List<Text> { saved.steps.map(step => step_text(step)) }

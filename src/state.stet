@@ -18,7 +18,7 @@ pub type State {
   pub controller: Controller = Controller(),
   pub readonly recipes: store.Table<RecipeName, Recipe> = store.Table(max_rows: max_recipes),
   pub readonly batches: store.Table<BatchId, Coating> = store.Table(max_rows: max_batches),
-  last_batch: BatchId = 0,
+  pub readonly last_batch: BatchId = 0,
 }
 
 pub State is store.Tables

@@ -3,7 +3,12 @@
 import math, os, socket, subprocess, threading, time
 
 PORT = int(os.environ["PORT"])
-CAUCHY = {"crown": (1.5046, 0.0042), "mgf2": (1.370, 0.0027), "sio2": (1.448, 0.0035), "tio2": (2.2, 0.045)}
+GLASSES = {"silica": (1.448, 0.0035), "crown": (1.5046, 0.0042), "flint": (1.689, 0.0134)}
+MATERIALS = {
+    "mgf2": (1.370, 0.0027), "sio2": (1.448, 0.0035), "al2o3": (1.612, 0.0055), "zro2": (2.0, 0.016),
+    "tio2": (2.2, 0.045),
+}
+CAUCHY = GLASSES | MATERIALS
 
 
 def start_server():
@@ -35,16 +40,22 @@ class Client:
         return [self.read().split() for _ in range(int(self.do(request).split()[1]))]
 
 
-def reflectance(layers, wavelength):
-    """The textbook product of characteristic matrices, for rows of LAYERS on crown glass."""
+def reflectance(glass, layers, wavelength):
+    """The textbook product of characteristic matrices, for rows of LAYERS."""
     index = lambda name: CAUCHY[name][0] + CAUCHY[name][1] / (wavelength / 1000) ** 2
-    b, c = 1, index("crown")
+    b, c = 1, index(glass)
     for _, thickness, _, _, material, *_ in layers:
         n = index(material)
         phase = 2 * math.pi * n * float(thickness) / wavelength
         cos, i_sin = math.cos(phase), 1j * math.sin(phase)
         b, c = cos * b + i_sin / n * c, i_sin * n * b + cos * c
     return 100 * abs((b - c) / (b + c)) ** 2
+
+
+def check_curve(curve, glass, layers):
+    assert [int(wavelength) for wavelength, _ in curve] == list(range(380, 781, 10))
+    for wavelength, percent in curve:
+        assert abs(float(percent) - reflectance(glass, layers, int(wavelength))) < 0.0001, wavelength
 
 
 def longest_recipe_survives_a_kill():
@@ -81,9 +92,23 @@ def longest_recipe_survives_a_kill():
     assert [" ".join(layer[4:]) for layer in layers] == steps
     assert layers[:len(before) - 1] == before[:-1]
     assert float(layers[len(before) - 1][1]) >= float(before[-1][1])
-    assert [int(wavelength) for wavelength, _ in curve] == list(range(380, 781, 10))
-    for wavelength, percent in curve:
-        assert abs(float(percent) - reflectance(layers, int(wavelength))) < 0.0001, wavelength
+    check_curve(curve, "crown", layers)
+
+
+def curve_covers_every_material_and_an_unfinished_layer(glass):
+    engineer = Client()
+    engineer.do(f"LOAD {glass}", "PUMP", "WAIT", *(f"HEAT {name}" for name in MATERIALS), "WAIT")
+    for name in ["zro2", "mgf2", "al2o3", "sio2"]:
+        engineer.do(f"OPEN {name} 550 max", "WAIT")
+
+    # The shutter trips as the vacuum is lost.
+    engineer.do("OPEN tio2 550 hand", "SEAL", "WAIT")
+    layers = engineer.rows("LAYERS")
+    assert layers[4][3] == "unfinished" and float(layers[4][1]) > 1
+    check_curve(engineer.rows("CURVE"), glass, layers)
+
+    engineer.do("END", *(f"COOL {name}" for name in MATERIALS), "WAIT", "VENT", "WAIT")
+    check_curve(engineer.rows("UNLOAD"), glass, layers)
 
 
 def tables_fill_up():
@@ -125,6 +150,8 @@ def tables_fill_up():
 server = start_server()
 try:
     longest_recipe_survives_a_kill()
+    for glass in GLASSES:
+        curve_covers_every_material_and_an_unfinished_layer(glass)
     tables_fill_up()
     server.terminate()
     assert server.wait(10) == 0, "the server didn't stop cleanly"
