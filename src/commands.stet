@@ -1,11 +1,28 @@
 // Carries out a request on the State, and returns the reply. Nothing here waits.
 import ./coating { Coating }
+import ./controller { Controller }
 import ./protocol { Command, Query }
 import ./replies
 import ./state { BatchId, State }
 
 // If this fails, the caller has to discard its edits.
 pub fn run(edit state: State, command: Command) -> Text {
+  // A command does to the controller just what its one method does, so the controller's claims hold
+  // of the commands too.
+  claim if succeeds { controller_after(old state, command) == state.controller }
+
+  // **Resuming.** Only LOAD, OPEN, END and UNLOAD touch the coating.
+  claim if command is not (:operate(:load(_) | :open(_) | :end) | :unload) {
+    state.controller.chamber.coating == old state.controller.chamber.coating
+  }
+
+  // **Recipes.** RUN starts the recipe that was last saved under that name.
+  claim if succeeds and command is :save_recipe(name, recipe) { state.recipes.row(name) == recipe }
+
+  claim if succeeds and command is :run(name) {
+    state.controller.run is some(started) and (old state).recipes.row(name) == started.recipe
+  }
+
   // **Curve.** UNLOAD files the lenses that were in the chamber, and replies with their curve.
   claim if succeeds and command is :unload {
     id = state.last_batch
@@ -58,4 +75,22 @@ pub fn answer(state: State, query: Query) -> Text {
 
 spec fn asked_for(state: State, batch: BatchId?) -> Coating? {
   if batch is some(id) { state.batches.row(id) } else { state.controller.chamber.coating }
+}
+
+// Only claims use this.
+fn controller_after(state: State, command: Command) -> Controller? {
+  var controller = copy state.controller
+  {
+    match command {
+      :operate(control) => controller.operate(control)
+      :run(name) => controller.start(name, state.recipe(name))
+      :abort => controller.abort()
+      :unload => _ = controller.unload()
+      :save_recipe(_, _) | :delete_recipe(_) | :delete_batch(_) => {}
+    }
+  } catch _ {
+    return none
+  }
+
+  controller
 }

@@ -8,8 +8,19 @@ import tasks
 import server/listener
 import server/saved_state
 import ./clock
-import ./state { database }
+import ./commands
+import ./controller { Controller }
+import ./state { State, database }
 import ./talk
+
+// Only a client's command works a control, and only the clock makes time pass.
+claim never uses Controller.operate except [commands.run]
+claim never uses Controller.start except [commands.run]
+claim never uses Controller.abort except [commands.run]
+claim never uses Controller.unload except [commands.run]
+claim never uses commands.run except [talk.respond]
+claim never uses Controller.tick except [State.advance, State.is_at_rest]
+claim never uses State.advance except [clock.run]
 
 data Options is cli.Cli {
   port: net.Port,          // where to listen, on this machine

@@ -49,6 +49,8 @@ pub fn State.new() -> State { State {} }
 // ## Time
 
 pub fn State.advance(edit self, ticks: Int, seed: Int) {
+  claim if succeeds and ticks >= 0 { Controller.tick.calls.size == ticks }
+
   var rng = random.new(seed)
   for _ in 0..ticks { @controller.tick(rng.between(-max_jolt, max_jolt)) }
 }

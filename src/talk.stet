@@ -44,6 +44,11 @@ pub fn handle_connection(edit connection: listener.Connection) {
 
 // Returns none if the client has finished.
 fn respond(edit connection: listener.Connection, line: [u8]) -> Text? {
+  // Only the command that the line spells is carried out.
+  claim before commands.run(_, command) {
+    any protocol.parse(parsed) returned request { parsed == line and request == :command(command) }
+  }
+
   match protocol.parse(line) {
     :query(query) => commands.answer(database.state(), query)
     :command(command) =>
