@@ -2,7 +2,7 @@
 // server is down or its disk is failing, and nothing that a client has seen is ever undone.
 import tasks
 import server/rules
-import ./state { database }
+import ./state { State, database }
 
 // How many times faster than real time the chamber runs.
 pub type Speed = Int where 1 <= it <= 1_000
@@ -11,6 +11,9 @@ const tick_length = 100ms
 
 // Runs until it's canceled.
 pub fn run(speed: Speed) {
+  // **Rate.** The drift comes from the machine's random numbers, so it differs from run to run.
+  claim before State.advance(_, ticks, seed) { ticks == speed and Random.below returned seed }
+
   var was_failing = false
   while tasks.sleep(tick_length) is :woke {
     if database.state().is_at_rest() { continue }

@@ -1,4 +1,5 @@
 // These tests run the real main on a simulated network, disk and clock.
+import sim
 import tasks
 import server/scenarios {
   checkpoint, kill, power_loss, send_sigterm, set_disk_fault, start, wait, write_bytes,
@@ -27,6 +28,10 @@ fn send_until_ok(connection: Str, request: Str) -> List<Text> {
     so_far => so_far.bytes().split('\n').any(line => line.starts_with("OK")),
   )
   reply.bytes().utf8_lossy().lines().map(line => "{line}")
+}
+
+fn send_all(requests: [Str]) {
+  for request in requests { expect send("engineer", request).starts_with("OK") }
 }
 
 test "a recipe survives a power failure" {
@@ -108,11 +113,55 @@ test "QUIT closes the connection, and the chamber carries on" {
   })
 }
 
-// ## Crashes and races
+// ## The clock
 
-fn send_all(requests: [Str]) {
-  for request in requests { expect send("engineer", request).starts_with("OK") }
+// Returns the rates that a new server shows as it lays its first layer.
+fn rates_of_a_first_layer() -> List<Nanometers> {
+  var rates = List<Nanometers>()
+  with_server(() => {
+    send_all(["RECIPE single mgf2 550 min", "LOAD crown", "RUN single"])
+    for line in send_until_ok("engineer", "WATCH") {
+      if reading(line, "rate") is some(rate) { rates.push(rate) }
+    }
+  })
+
+  rates
 }
+
+fn reading(status: Str, name: Str) -> Nanometers? {
+  Nanometers.read((try status.cut_text(" {name}=").1).cut(' ').0)
+}
+
+test "the rate differs from run to run" {
+  (first, second) = (rates_of_a_first_layer(), rates_of_a_first_layer())
+  expect first.size > 10 and second.size > 10
+  expect first[..10] != second[..10]
+}
+
+// Each save then has one jolt, so a seed that was used again would push the rate only one way.
+test "in real time, the rate wanders both ways and the layer grows at that many nm a second" {
+  sim.set_max_delay(0ms)  // The time that a save takes would slow the chamber down.
+  scenarios.run(main, settings: ["--port", "8090"], () => {
+    send_all(["LOAD crown", "PUMP"])
+    wait(6m)
+    send_all(["HEAT mgf2"])
+    wait(30s)
+    send_all(["OPEN mgf2 550 hand"])
+
+    // A reply is read for 100 ms, so these are a second apart.
+    var rates = List<Nanometers>()
+    for _ in 0..60 {
+      wait(900ms)
+      rates.push(reading(send("engineer", "STATUS"), "rate") else panic("the shutter is open"))
+    }
+
+    changes = List.filled_by(59, at => rates[at + 1] - rates[at])
+    expect changes.count(change => change > 0) > 10 and changes.count(change => change < 0) > 10
+    expect (layers("engineer")[0].0 - rates.sum()).abs() < 1
+  })
+}
+
+// ## Crashes and races
 
 // Leaves a layer of mgf2 partly grown, with its shutter closed.
 fn grow_part_of_a_layer() {
