@@ -250,6 +250,15 @@ test "whatever fails, unloaded lenses are either on record or still in the chamb
   })
 }
 
+test "a deleted batch's number isn't used again after a power failure" {
+  with_server(() => {
+    send_all(["LOAD flint", "UNLOAD", "DELETE BATCH 1", "LOAD crown"])
+    power_loss()
+    start([])
+    expect send("after", "UNLOAD").starts_with("OK 41 batch=2\n")
+  })
+}
+
 // Sends each request from its own client, all at once, and returns how each reply begins.
 fn race(requests: [Str]) -> List<Text> {
   tasks.map_index(requests.size, at => {

@@ -26,15 +26,30 @@ pub State is store.Tables
 pub const database = saved_state.Database<State>.new()
 
 pub State is saved_state.Stored {
-  // This runs after every change, and nothing is saved if a rule is broken.
+  // This runs after every change, and nothing is saved if a rule is broken. It's also proved
+  // that no change breaks one.
   fn rules(before: State, after: State, edit tx: saved_state.Tx) {
-    tx.guard_rule("what has been deposited stays on record, in order", keeps_coating(before, after))
+    is_on_record = keeps_coating(before, after)
+    kept_on_record =
+      tx.keeps_rule("what has been deposited stays on record, in order", is_on_record)
+    proved require kept_on_record
 
     batches_are_fixed = after.batches.all_changes(
       before.batches,
       (_, was, now) => was is none or now is none or was == now,
     )
-    tx.guard_rule("a finished batch is never edited", batches_are_fixed)
+    kept_batches_are_fixed = tx.keeps_rule("a finished batch is never edited", batches_are_fixed)
+    proved require kept_batches_are_fixed
+
+    numbers_are_new = after.last_batch >= before.last_batch
+      and after.batches.all_changes(
+        before.batches,
+        (id, was, now) => was is not none
+          or now is none
+          or before.last_batch < id <= after.last_batch,
+      )
+    kept_numbers_are_new = tx.keeps_rule("a batch's number is never used again", numbers_are_new)
+    proved require kept_numbers_are_new
   }
 }
 

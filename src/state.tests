@@ -50,3 +50,8 @@ test "a finished batch can be deleted, but not edited" {
   expect is_allowed(state => state.delete_batch(1))
   expect not is_allowed(state => state.batches.put(1, Coating(:silica)))
 }
+
+test "a batch's number can't be used again, or ahead of its turn" {
+  expect not is_allowed(state => { state.last_batch = 0 })
+  expect not is_allowed(state => state.batches.put(each(0, 2), Coating(:silica)))
+}
