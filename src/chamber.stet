@@ -127,14 +127,22 @@ pub fn Chamber.resume_layer(edit self) {
   @shutter = :open
 }
 
-// This spells out what the vessel's own tests mean, so that a slip in one of them is caught.
+pub spec fn Chamber.can_begin(self, material: Material) -> Bool {
+  coating = @coating else return false
+  coating.unfinished is none and coating.layers.size < 100 and @is_ready_for(material)
+}
+
 pub spec fn Chamber.can_resume(self) -> Bool {
-  top = @coating?.unfinished else return false
-  source = @vessel.sources[Int(top.step.material)]
+  @coating?.unfinished is some(top) and @is_ready_for(top.step.material)
+}
+
+// This spells out what the vessel's own tests mean, so that a slip in one of them is caught.
+spec fn Chamber.is_ready_for(self, material: Material) -> Bool {
+  source = @vessel.sources[Int(material)]
   @vessel.pressure <= 0.005
     and @vessel.valve is not :venting
     and source.is_on
-    and source.temperature == top.step.material.working_temperature
+    and source.temperature == material.working_temperature
 }
 
 fn Chamber.check_ready(self, material: Material) {

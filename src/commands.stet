@@ -2,6 +2,7 @@
 import ./coating { Coating }
 import ./controller { Controller }
 import ./protocol { Command, Query }
+import ./recipes { RecipeName }
 import ./replies
 import ./state { BatchId, State }
 
@@ -10,6 +11,9 @@ pub fn run(edit state: State, command: Command) -> Text {
   // A command does to the controller just what its one method does, so the controller's claims hold
   // of the commands too.
   claim if succeeds { controller_after(old state, command) == state.controller }
+  claim if fails and command is :operate(_) | :run(_) | :abort {
+    controller_after(old state, command) is none
+  }
 
   // **Resuming.** Only LOAD, OPEN, END and UNLOAD touch the coating.
   claim if command is not (:operate(:load(_) | :open(_) | :end) | :unload) {
@@ -21,6 +25,18 @@ pub fn run(edit state: State, command: Command) -> Text {
 
   claim if succeeds and command is :run(name) {
     state.controller.run is some(started) and (old state).recipes.row(name) == started.recipe
+  }
+
+  // A batch or a recipe stays until it's deleted or, for a recipe, replaced.
+  claim every id: BatchId {
+    if (old state).batches.row(id) is some(batch) and command != :delete_batch(id) {
+      state.batches.row(id) == batch
+    }
+  }
+
+  claim every name: RecipeName {
+    is_named = command is :save_recipe(given, _) | :delete_recipe(given) and given == name
+    is_named or state.recipes.row(name) == (old state).recipes.row(name)
   }
 
   // **Curve.** UNLOAD files the lenses that were in the chamber, and replies with their curve.

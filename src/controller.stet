@@ -96,17 +96,61 @@ pub fn Controller.steps_done(self, run: Run) -> Int {
 // ## By hand
 
 pub fn Controller.operate(edit self, control: Control) {
-  // The engineer can always stop the deposition.
+  // A refused control changes nothing.
+  claim if fails { self == old self }
+
+  // **Vessel.** Unless a recipe is running, the vessel's controls are refused only by their
+  // interlocks.
+  claim if not (old self).is_running() {
+    vessel = old @chamber.vessel
+    match control {
+      :set_valve(:venting) =>
+        fails == vessel.sources.any(source => source.is_on or source.temperature > 100)
+      :set_valve(_) | :cool(_) => succeeds
+      :heat(_) => succeeds == (vessel.valve is not :venting and vessel.pressure <= 1)
+      :load(_) | :open(_) | :close | :resume | :end => true
+    }
+  }
+
+  // Each control moves its own valve or heater, and no other.
+  claim if succeeds {
+    @chamber.vessel.valve
+      == if control is :set_valve(valve) { valve } else { old @chamber.vessel.valve }
+  }
+
+  claim if succeeds {
+    every at, material in Material.all {
+      was_on = (old @chamber).vessel.sources[at].is_on
+      @chamber.vessel.sources[at].is_on
+        == (control == :heat(material) or (was_on and control != :cool(material)))
+    }
+  }
+
+  // **Shutter.** The engineer can always stop the deposition.
   claim if control is :close {
     succeeds and @chamber.shutter is :closed and not @is_running()
   }
 
-  // A refused control changes nothing.
-  claim if fails { self == old self }
+  // A layer goes on growing unless it's told to stop, or its own source is turned off.
+  claim if old @chamber.shutter is :open and @chamber.shutter is not :open {
+    control is :close | :end
+      or (control is :cool(material) and @chamber.coating?.unfinished?.step.material == material)
+  }
 
-  // **Resuming.** Only these three touch the coating, so no interruption does.
+  // A shutter that has closed or tripped doesn't open unless it's asked to.
+  claim if old @chamber.shutter is not :open and @chamber.shutter is :open {
+    control is :open(_) | :resume
+  }
+
+  // **Resuming.** Only LOAD, OPEN and END touch the coating, so no interruption does.
   claim if control is not (:load(_) | :open(_) | :end) { @chamber.coating == old @chamber.coating }
 
+  // An interrupted layer can always go on, once the vacuum and its source are back.
+  claim if control is :resume and old @run is none {
+    succeeds == (old @chamber).can_resume() and (fails or @chamber.shutter is :open)
+  }
+
+  // **Layers.** LOAD brings bare lenses, OPEN begins a layer on top, and END records it as it is.
   claim if succeeds and control is :load(glass) {
     old @chamber.coating is none
       and @chamber.coating is some(bare)
@@ -130,20 +174,17 @@ pub fn Controller.operate(edit self, control: Control) {
       and later.is_ended_by_hand(earlier)
   }
 
-  // An interrupted layer can always go on, once the vacuum and its source are back.
-  claim if control is :resume and old @run is none {
-    succeeds == (old @chamber).can_resume() and (fails or @chamber.shutter is :open)
+  // With room on the lenses and everything ready, a layer is refused only for its cutoff.
+  claim if control is :open(step) and old @run is none and (old @chamber).can_begin(step.material) {
+    succeeds or (step.cutoff is not :hand and (fails Refusal.flat or fails Refusal.unreachable))
   }
 
-  // A recipe can always be paused, and a paused one resumed.
+  // **Recipes.** A running one has the controls. It can always be paused, and then resumed.
+  claim if (old self).is_running() { succeeds == (control is :close) }
+
   claim if control is :close and (old self).is_running() { @run?.progress is some(:paused) }
 
   claim if control is :resume and old @run?.progress is some(:paused) { succeeds and @is_running() }
-
-  // A shutter that has closed or tripped doesn't open unless it's asked to.
-  claim if old @chamber.shutter is not :open and @chamber.shutter is :open {
-    control is :open(_) | :resume
-  }
 
   if @is_running() and control is not :close { fail Refusal.running }
   match control {

@@ -72,6 +72,9 @@ pub fn State.advance(edit self, ticks: Int, seed: Int) {
 
 // Whether time would change nothing, so that there's no need to save it.
 pub fn State.is_at_rest(self) -> Bool {
+  // The clock never stops with work left to do, so a client that waits isn't left waiting.
+  claim if result { @controller.is_settled() }
+
   var later = copy @controller
   later.tick(0)
   later == @controller
