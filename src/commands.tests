@@ -155,6 +155,17 @@ test "however a layer is interrupted, it resumes from the thickness that it had 
   expect 99.715 < layer.thickness < 100.3
 }
 
+// A monitor that started afresh there would miss the turn, and go on to the next one.
+test "a layer that's interrupted right at its turning point still ends there" {
+  var state = ready_state()
+  send_all(edit state, ["OPEN mgf2 550 min"])
+  while field(state, "signal") != "1.2539" { pass(edit state, 1) }
+
+  send_all(edit state, ["COOL mgf2", "WAIT", "HEAT mgf2", "WAIT", "RESUME", "WAIT"])
+  [layer] = state.coating(none).layers[..] else panic("there's one layer")
+  expect 99.715 < layer.thickness < 100.3
+}
+
 test "a shutter that has tripped stays closed when the vacuum comes back" {
   var state = ready_state()
   send_all(edit state, ["OPEN mgf2 550 min", "SEAL", "WAIT"])

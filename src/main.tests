@@ -176,6 +176,17 @@ fn layers(connection: Str) -> List<(Nanometers, Text)> {
   })
 }
 
+fn stop_and_restart(how: Int) {
+  match how {
+    0 => kill()
+    1 => power_loss()
+    else => send_sigterm()
+  }
+
+  wait(1m)
+  start([])
+}
+
 test "a growing layer goes on from its thickness after the server stops, however long for" {
   scenarios.run(main, settings: ["--port", "8090", "--speed", "20"], () => {
     grow_part_of_a_layer()
@@ -184,18 +195,31 @@ test "a growing layer goes on from its thickness after the server stops, however
     (before, _) = layers("engineer")[0]
     expect before > 20
 
-    match each(0..3) {
-      0 => kill()
-      1 => power_loss()
-      else => send_sigterm()
-    }
-
-    wait(1m)
-    start([])
+    stop_and_restart(each(0..3))
 
     // It grows by 2 nm at most in each 100 ms, and did so for a moment on either side of the stop.
     (after, ending) = layers("after")[0]
     expect before <= after <= before + 6 and ending == "unfinished"
+  })
+}
+
+test "a layer that was interrupted before a stop is exactly as it was after it, and resumes" {
+  scenarios.run(main, settings: ["--port", "8090", "--speed", "20"], () => {
+    send_all(["RECIPE single mgf2 550 min", "LOAD crown", "PUMP", "WAIT", "HEAT mgf2", "WAIT"])
+    send_all(["RUN single"])
+    wait(2s)
+    send_all(each([["CLOSE"][..], ["ABORT"], ["ABORT", "RESUME", "SEAL", "WAIT", "PUMP"]]))
+    wait(10s)
+    before = send("engineer", "STATUS\nLAYERS\nCURVE")
+    expect before.contains(" unfinished mgf2 550 min\n")
+
+    stop_and_restart(each(0..3))
+    wait(10s)
+    expect send("after", "STATUS\nLAYERS\nCURVE") == before
+
+    expect send("after", "RESUME") == "OK" and send("after", "WAIT").starts_with("OK ")
+    [(thickness, "signal")] = layers("after")[..] else panic("the layer should be finished")
+    expect 99.715 < thickness < 100.3
   })
 }
 
