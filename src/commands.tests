@@ -176,6 +176,27 @@ test "a shutter that has tripped stays closed when the vacuum comes back" {
   expect state.coating(none) == reached
 }
 
+test "STATUS shows the layers that are finished, and the latest reading of the one that isn't" {
+  var state = ready_state()
+  send_all(edit state, ["OPEN mgf2 550 min", "WAIT", "RECIPE thick mgf2 550 hand", "RUN thick"])
+
+  // By then the signal has passed a peak and a trough, so the latest reading is neither.
+  pass(edit state, 3_000)
+  top = state.coating(none).unfinished else panic("the layer is unfinished")
+  signal = state.coating(none).stack().reflectance(550)
+  expect top.monitor.lowest < signal < top.monitor.highest
+
+  gain = state.controller.chamber.gain() else panic("the shutter is open")
+  expect send(edit state, "STATUS")
+    == [
+      "OK valve=pumping pressure=0.000200 vacuum=good",
+      "mgf2=on:1250 sio2=off:20 al2o3=off:20 zro2=off:20 tio2=off:20",
+      "shutter=open glass=crown layers=1",
+      "material=mgf2 thickness={top.thickness} signal={signal} rate={gain * 10}",
+      "recipe=thick done=0/1 run=running",
+    ].join(" ")
+}
+
 test "END records a layer as it stands" {
   var state = ready_state()
   expect send(edit state, "OPEN mgf2 550 hand") == "OK"
@@ -218,6 +239,14 @@ test "unloading returns the finished curve, and keeps the batch until it's delet
   expect send(edit state, "BATCHES") == "OK 2\n1\n3"
   expect send(edit state, "CURVE 1") == curve and send(edit state, "LAYERS 1") == layers
   for line in ["CURVE 2", "DELETE BATCH 2"] { expect send(edit state, line) == "ERR missing" }
+}
+
+test "each glass can be loaded, and reflects what Fresnel's formula says" {
+  var state = State.new()
+  (glass, percent) = each(("silica", "3.4913"), ("crown", "4.2383"), ("flint", "7.1976"))
+  send_all(edit state, ["LOAD {glass}"])
+  expect field(state, "glass") == glass
+  expect send(edit state, "CURVE").contains("\n550 {percent}\n")
 }
 
 test "lenses stay in the chamber until their last layer has been ended" {
@@ -334,6 +363,9 @@ test "a recipe is saved, replaced, listed and deleted" {
   expect send(edit state, "RECIPE single mgf2 550 min") == "OK"
   expect send(edit state, "RECIPE v-coat") == "OK 1\nzro2 780 max"
   expect send(edit state, "RECIPES") == "OK 2\nsingle\nv-coat"
+
+  expect send(edit state, "RECIPE {"a".repeat(32)} mgf2 550 min") == "OK"
+  expect send(edit state, "RECIPE {"a".repeat(33)} mgf2 550 min") == "ERR bad_name"
 
   expect send(edit state, "DELETE RECIPE single") == "OK"
   expect send(edit state, "DELETE RECIPE single") == "ERR missing"

@@ -54,10 +54,40 @@ test "a refusal keeps the connection open, but a line that isn't a command close
   })
 }
 
-test "a command that can't be saved isn't confirmed" {
+test "a line may have 4,096 bytes" {
+  with_server(() => {
+    expect send("engineer", "RECIPES".pad_end(4_096)) == "OK 0"
+    expect send("engineer", "RECIPES".pad_end(4_097)).starts_with("ERR too_long ")
+  })
+}
+
+test "a connection is closed once it has been silent for an hour" {
+  with_server(() => {
+    expect send("engineer", "RECIPES") == "OK 0"
+    wait(59m)
+    expect send("engineer", "RECIPES") == "OK 0"
+    wait(61m)
+    expect write_bytes("engineer", "", 1s).is_closed()
+  })
+}
+
+test "a client isn't dropped while it waits, even for over an hour" {
+  with_server(() => {
+    expect send("engineer", "PUMP\nWAIT\nRECIPES") == "OK"
+    set_disk_fault(:full)
+    wait(2h)
+    set_disk_fault(:ok)
+    wait(10s)
+    reply = send("engineer", "")
+    expect reply.starts_with("OK valve=pumping") and reply.ends_with("\nOK 0")
+  })
+}
+
+test "a command that can't be saved isn't confirmed, and the ones after it aren't run" {
   with_server(() => {
     set_disk_fault(:full)
-    expect send("first", "RECIPE single mgf2 550 min").starts_with("ERR down ")
+    reply = write_bytes("first", "RECIPE single mgf2 550 min\nRECIPES\n", 1m)
+    expect reply.bytes() == "ERR down the command may not have been saved\n" and reply.is_closed()
     set_disk_fault(:ok)
     expect send("second", "RECIPES") == "OK 0"
   })
@@ -71,6 +101,14 @@ test "WAIT holds back the commands after it until the chamber has settled" {
     reply = send("engineer", "")
     expect reply.starts_with("OK valve=pumping") and reply.contains("vacuum=good")
     expect reply.ends_with("\nOK")
+  })
+}
+
+test "WAIT waits for a run that has yet to move anything" {
+  with_server(() => {
+    send_all(["RECIPE single mgf2 550 min", "LOAD crown"])
+    expect send("engineer", "RUN single\nWAIT") == "OK"
+    expect send("engineer", "").ends_with(" shutter=closed glass=crown layers=1")
   })
 }
 
