@@ -13,11 +13,12 @@ import ./controller { Controller }
 import ./state { State, database }
 import ./talk
 
-// Only a client's command works a control, and only the clock makes time pass.
+// Only a client's command works a control or deletes a batch, and only the clock makes time pass.
 claim never uses Controller.operate except [commands.run]
 claim never uses Controller.start except [commands.run]
 claim never uses Controller.abort except [commands.run]
 claim never uses Controller.unload except [commands.run]
+claim never uses State.delete_batch except [commands.run]
 claim never uses commands.run except [talk.respond]
 claim never uses Controller.tick except [State.advance, State.is_at_rest]
 claim never uses State.advance except [clock.run]

@@ -65,6 +65,7 @@ pub fn State.new() -> State { State {} }
 
 pub fn State.advance(edit self, ticks: Int, seed: Int) {
   claim if succeeds and ticks >= 0 { Controller.tick.calls.size == ticks }
+  claim identical(@batches, old @batches) and identical(@recipes, old @recipes)
 
   var rng = random.new(seed)
   for _ in 0..ticks { @controller.tick(rng.between(-max_jolt, max_jolt)) }

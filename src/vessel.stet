@@ -49,7 +49,11 @@ pub fn Vessel.new() -> Vessel { Vessel {} }
 
 pub fn Vessel.has_good_vacuum(self) -> Bool { @valve is not :venting and @pressure <= good_vacuum }
 
-pub fn Vessel.is_vented(self) -> Bool { @valve is :venting and @pressure == atmosphere }
+pub fn Vessel.is_vented(self) -> Bool {
+  claim result == (@valve is :venting and @pressure == 101_325)
+
+  @valve is :venting and @pressure == atmosphere
+}
 
 pub fn Vessel.can_heat(self) -> Bool { @valve is not :venting and @pressure <= rough_vacuum }
 
