@@ -2,7 +2,7 @@
 import sim
 import tasks
 import server/scenarios {
-  checkpoint, kill, power_loss, send_sigterm, set_disk_fault, start, wait, write_bytes,
+  checkpoint, close, kill, power_loss, send_sigterm, set_disk_fault, start, wait, write_bytes,
   write_bytes_until,
 }
 import ./units { Nanometers }
@@ -305,10 +305,26 @@ test "whatever fails, unloaded lenses are either on record or still in the chamb
     curve = send("engineer", "CURVE")
     reply = simulate(() => send("engineer", "UNLOAD"))
 
+    // A save outlasts a connection that's cut off, and mustn't land between the two reads.
+    wait(1m)
     (inside, recorded) = (send("after", "CURVE"), send("after", "CURVE 1"))
     was_saved = recorded == curve and inside.starts_with("ERR empty ")
     was_dropped = inside == curve and recorded.starts_with("ERR missing ")
     expect was_saved or (was_dropped and not reply.starts_with("OK"))
+  })
+}
+
+test "a command whose client is cut off during its save shows only once it has been saved" {
+  with_server(() => {
+    send_all(["LOAD flint"])
+    set_disk_fault(:slow(2s))
+    expect write_bytes("engineer", "UNLOAD\n", 500ms).bytes().is_empty()
+    close("engineer")
+    expect send("after", "BATCHES") == "OK 0" and send("after", "LAYERS") == "OK 0"
+
+    wait(1m)
+    expect send("after", "BATCHES") == "OK 1\n1"
+      and send("after", "LAYERS").starts_with("ERR empty ")
   })
 }
 
