@@ -30,6 +30,18 @@ fn send_until_ok(connection: Str, request: Str) -> List<Text> {
   reply.bytes().utf8_lossy().lines().map(line => "{line}")
 }
 
+// Sends the requests on a new connection and then closes its sending side, as `echo … | nc -N`
+// does. Returns all that the server sends before it closes.
+fn send_and_half_close(requests: Str) -> Text {
+  :ok(socket) = Net.connect("127.0.0.1", 8090) else panic("the server is listening")
+  expect Net.write(socket, "{requests}\n") is :sent
+  Net.shutdown(socket)
+
+  var reply = List<u8>()
+  while Net.read(socket, edit reply, 4_096) is :ok(_) {}
+  reply.utf8_lossy()
+}
+
 fn send_all(requests: [Str]) {
   for request in requests { expect send("engineer", request).starts_with("OK") }
 }
@@ -130,6 +142,13 @@ test "WATCH shows each change until the chamber has settled" {
     expect lines.size > 20 and Set.of(lines).size == lines.size
     expect lines[..lines.size - 1].all(line => line.starts_with("* ") and line.contains("=poor"))
     expect lines.last() is some(last) and last.starts_with("OK ") and last.contains("vacuum=good")
+  })
+}
+
+test "WATCH goes on showing changes to a client that has closed its sending side" {
+  with_server(() => {
+    expect send("engineer", "PUMP") == "OK"
+    expect send_and_half_close("WATCH").lines().count(line => line.starts_with("* ")) > 20
   })
 }
 
