@@ -152,6 +152,20 @@ test "WATCH goes on showing changes to a client that has closed its sending side
   })
 }
 
+test "a client gets the same replies whether or not it closes its sending side" {
+  work = each("LOAD crown", "PUMP", "PUMP\nWAIT\nHEAT zro2", "PUMP\nWAIT\nVENT")
+  ending = each("STATUS", "HELLO", "WAIT", "WATCH", "WAIT\nCURVE", "WATCH\nWATCH")
+  requests = "{work}\n{ending}"
+
+  var kept_open = "", half_closed = ""
+  with_server(() => {
+    kept_open = write_bytes_until("engineer", "{requests}\n", 10s, _ => false).bytes().utf8_lossy()
+  })
+
+  with_server(() => { half_closed = send_and_half_close(requests) })
+  expect kept_open.starts_with("OK") and half_closed == kept_open
+}
+
 test "the next line ends a WATCH" {
   with_server(() => {
     expect send("engineer", "PUMP") == "OK"
