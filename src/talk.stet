@@ -87,8 +87,9 @@ fn watch(edit connection: listener.Connection) -> Text {
     connection.flush()
     news = database.watch(later => replies.status(later.controller) != last_sent)
     woken_by = connection.wait_for_input_or(news.key, 1s, () => news.is_due()) catch :closed {
-      // The client may only have closed its sending side, and still be waiting for the reply.
-      return wait_until_settled(edit connection)
+      // The client may only have closed its sending side, and still be reading.
+      _ = connection.wait_for(news.key, 1s, () => news.is_due())
+      continue
     }
 
     if woken_by is :input { return commands.answer(database.state(), :status) }
