@@ -31,3 +31,4 @@ SPEC.md is a brief, so these were decided here. The owner may want them otherwis
 - The chamber's time also stands still while its disk is failing. A slow disk slows it down.
 - A coating has at most 100 layers, and a line 4,096 bytes. There's room for 1,000 recipes and 10,000 batches, and nothing is removed to make more. A batch's number is never used again.
 - A connection that's silent for an hour between requests is closed.
+- A client that quits during `WAIT` or `WATCH` is dropped within about two minutes. The commands that it sent after that one run only if the wait ends before it's dropped.

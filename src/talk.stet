@@ -4,6 +4,7 @@ import error
 import net
 import server/listener
 import server/rules
+import server/saved_state
 import ./commands
 import ./protocol
 import ./refusal { Refusal }
@@ -67,8 +68,7 @@ fn wait_until_settled(edit connection: listener.Connection) -> Text {
     if state.controller.is_settled() { return commands.answer(state, :status) }
     if listener.is_draining() { fail listener.EndReason.draining }
 
-    news = database.watch(later => later.controller.is_settled())
-    _ = connection.wait_for(news.key, 1s, () => news.is_due())
+    wait_for_news(edit connection, database.watch(later => later.controller.is_settled()))
   }
 }
 
@@ -88,12 +88,21 @@ fn watch(edit connection: listener.Connection) -> Text {
     news = database.watch(later => replies.status(later.controller) != last_sent)
     woken_by = connection.wait_for_input_or(news.key, 1s, () => news.is_due()) catch :closed {
       // The client may only have closed its sending side, and still be reading.
-      _ = connection.wait_for(news.key, 1s, () => news.is_due())
+      wait_for_news(edit connection, news)
       continue
     }
 
     if woken_by is :input { return commands.answer(database.state(), :status) }
   }
+}
+
+// Waits for at most a second, and fails if the client has gone.
+fn wait_for_news(edit connection: listener.Connection, news: saved_state.Watch) {
+  _ = connection.wait_for(news.key, 1s, () => news.is_due())
+
+  // A client that has quit looks like one that has only closed its sending side, until a write or a
+  // keepalive probe breaks the connection. `wait_for` doesn't report a break that follows a close.
+  if Net.peek(connection.socket) is :broken { fail listener.EndReason.aborted }
 }
 
 pub fn send_goodbye(socket: net.Conn, reason: listener.EndReason) {
