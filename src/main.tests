@@ -6,6 +6,7 @@ import server/scenarios {
   write_bytes_until,
 }
 import ./units { Nanometers }
+import ./vessel { Vessel }
 
 with scenarios
 
@@ -229,6 +230,34 @@ test "in real time, the rate wanders both ways and the layer grows at that many 
     changes = List.filled_by(59, at => rates[at + 1] - rates[at])
     expect changes.count(change => change > 0) > 10 and changes.count(change => change < 0) > 10
     expect (layers("engineer")[0].0 - rates.sum()).abs() < 1
+  })
+}
+
+// Tells the chamber's time from how far it has been pumped down from the atmosphere.
+fn ticks_pumped() -> Int {
+  status = send("clock", "STATUS")
+  var vessel = Vessel(), ticks = 0
+  vessel.set_valve(:pumping)
+  while not status.contains(" pressure={vessel.pressure} ") {
+    expect not vessel.has_good_vacuum()
+    vessel.tick()
+    ticks += 1
+  }
+
+  ticks
+}
+
+fn ticks_in_ten_seconds() -> Int {
+  before = ticks_pumped()
+  wait(9_900ms)  // A reply is read for 100 ms.
+  ticks_pumped() - before
+}
+
+test "speed 1 is real time on a disk that takes 30 ms to save" {
+  scenarios.run(main, settings: ["--port", "8090"], () => {
+    send_all(["PUMP"])
+    set_disk_fault(:slow(30ms))
+    expect 99 <= ticks_in_ten_seconds() <= 101
   })
 }
 
