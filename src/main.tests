@@ -261,6 +261,27 @@ test "speed 1 is real time on a disk that takes 30 ms to save" {
   })
 }
 
+test "the chamber keeps to its speed for as long as a save takes less than a tick" {
+  (speed, save_time) = (each(1, 20), each(0ms, 10ms, 50ms, 80ms))
+  scenarios.run(main, settings: ["--port", "8090", "--speed", "{speed}"], () => {
+    send_all(["PUMP"])
+    set_disk_fault(:slow(save_time))
+    expect 99 * speed <= ticks_in_ten_seconds() <= 101 * speed
+  })
+}
+
+test "the chamber doesn't rush to make up for time that it lost to its disk" {
+  scenarios.run(main, settings: ["--port", "8090"], () => {
+    send_all(["PUMP"])
+    set_disk_fault(each(:full, :slow(2s)))
+    expect ticks_in_ten_seconds() <= 6
+
+    set_disk_fault(:ok)
+    expect 75 <= ticks_in_ten_seconds() <= 101
+    expect 99 <= ticks_in_ten_seconds() <= 101
+  })
+}
+
 // ## Crashes and races
 
 // Leaves a layer of mgf2 partly grown, with its shutter closed.
