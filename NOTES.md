@@ -28,7 +28,7 @@ SPEC.md is a brief, so these were decided here. The owner may want them otherwis
 - `ABORT` closes the shutter, and leaves the pump, the sources and an unfinished layer as they are.
 - Saving a recipe replaces any of that name. A run keeps the one that it started with, and adds to any layers that are already there.
 - Lenses can't be unloaded with a layer unfinished.
-- The chamber's time also stands still while its disk is failing. A slow disk slows it down.
+- The chamber's time also stands still while its disk is failing. A save that takes over a tenth of a second slows it down, and the lost time is never made up.
 - A coating has at most 100 layers, and a line 4,096 bytes. There's room for 1,000 recipes and 10,000 batches, and nothing is removed to make more. A batch's number is never used again.
 - A connection that's silent for an hour between requests is closed.
 - A client that quits during `WAIT` or `WATCH` is dropped within about two minutes. The commands that it sent after that one run only if the wait ends before it's dropped.

@@ -14,8 +14,10 @@ pub fn run(speed: Speed) {
   // **Rate.** The drift comes from the machine's random numbers, so it differs from run to run.
   claim before State.advance(_, ticks, seed) { ticks == speed and Random.below returned seed }
 
-  var was_failing = false
-  while tasks.sleep(tick_length) is :woke {
+  var was_failing = false, next_tick = Clock.monotonic() + tick_length
+  while tasks.sleep(max(next_tick - Clock.monotonic(), 0s)) is :woke {
+    // A save's own time comes out of the sleep. Time that's lost to a longer one isn't made up.
+    next_tick = max(next_tick + tick_length, Clock.monotonic())
     if database.state().is_at_rest() { continue }
     seed = Random.below(Int.max_value())
     database.change(rules.no_caller(), (state, _) => state.advance(speed, seed)) catch e {

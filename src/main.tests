@@ -1,5 +1,4 @@
 // These tests run the real main on a simulated network, disk and clock.
-import sim
 import tasks
 import server/scenarios {
   checkpoint, close, kill, power_loss, send_sigterm, set_disk_fault, start, wait, write_bytes,
@@ -212,7 +211,6 @@ test "the rate differs from run to run" {
 
 // Each save then has one jolt, so a seed that was used again would push the rate only one way.
 test "in real time, the rate wanders both ways and the layer grows at that many nm a second" {
-  sim.set_max_delay(0ms)  // The time that a save takes would slow the chamber down.
   scenarios.run(main, settings: ["--port", "8090"], () => {
     send_all(["LOAD crown", "PUMP"])
     wait(6m)
@@ -279,6 +277,19 @@ test "the chamber doesn't rush to make up for time that it lost to its disk" {
     set_disk_fault(:ok)
     expect 75 <= ticks_in_ten_seconds() <= 101
     expect 99 <= ticks_in_ten_seconds() <= 101
+  })
+}
+
+test "a clock that has no time left to sleep holds up neither a command nor a shutdown" {
+  scenarios.run(main, settings: ["--port", "8090"], () => {
+    send_all(["PUMP"])
+    set_disk_fault(:slow(300ms))
+    wait(2s)
+    expect write_bytes("engineer", "RECIPE single mgf2 550 min\n", 1s).bytes() == "OK\n"
+
+    since = checkpoint()
+    send_sigterm()
+    expect since.exit_codes() == [0]
   })
 }
 
