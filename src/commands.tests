@@ -332,6 +332,9 @@ test "a recipe stops with its sources off at a step that couldn't be cut off" {
   expect send(edit state, "RESUME") == "ERR unreachable"
   send_all(edit state, ["CLOSE"])
   expect field(state, "run") == "stuck:unreachable"
+  for line in ["OPEN mgf2 550 min", "UNLOAD", "RUN a"] {
+    expect send(edit state, line) == "ERR stuck"
+  }
 
   send_all(edit state, ["ABORT", "VENT", "WAIT"])
   expect endings(edit state) == ["signal mgf2 550 min"]
