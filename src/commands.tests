@@ -341,6 +341,27 @@ test "a recipe stops with its sources off at a step that couldn't be cut off" {
   expect send(edit state, "ABORT") == "ERR no_run"
 }
 
+test "each command that a refusal advises is accepted" {
+  var state = ready_state()
+  send_all(edit state, ["RECIPE good mgf2 550 hand", "RECIPE bad mgf2 550 rise 50"])
+  send_all(edit state, [each("OPEN mgf2 550 hand", "RUN good", "RUN bad")])
+  pass(edit state, 10)
+  if each(true, false) { send_all(edit state, ["CLOSE"]) }
+
+  var advice = ""
+  for line in ["OPEN mgf2 550 min", "RUN good", "UNLOAD", "LOAD flint", "VENT", "RESUME", "END"] {
+    var draft = copy state
+    _ = respond(edit draft, line) catch reason { advice.add(" {reason.explanation}") }
+  }
+
+  advised = advice.words().filter(word => word.size > 1 and word.bytes.all(c => c is 'A'..='Z'))
+  expect not advised.is_empty()
+  for command in advised {
+    var draft = copy state
+    expect send(edit draft, command) == "OK"
+  }
+}
+
 test "a recipe needs lenses, a finished layer to build on, and room for its own" {
   var state = State.new()
   send_all(edit state, ["RECIPE long {"mgf2 550 min, ".repeat(99)}mgf2 550 min"])
