@@ -21,7 +21,7 @@ SPEC.md is a brief, so these were decided here. The owner may want them otherwis
 - The rate stays within a quarter of the material's usual one, and differs from run to run.
 - A turning point shows only once the signal has turned back, so such a layer ends slightly past it. A turn that's within 0.01% of where the signal started doesn't count.
 - A layer is refused as `flat` if its signal would swing by under 0.05%, and as `unreachable` unless its level is at least 0.01% inside the swing.
-- A recipe finds that out only when it gets to the step. It then turns the sources off, and shows `run=stuck:` and the reason until it's aborted. `RESUME` is refused for that same reason.
+- A recipe finds that out only when it gets to the step. It then turns the sources off, and shows `run=stuck:` and the reason until it's aborted. `RESUME` is refused for that same reason, and `OPEN`, `RUN` and `UNLOAD` as `stuck`.
 - A source can be turned on only at 1 Pa or less, with the vent shut. Its shutter opens only at its working temperature, and turning it off closes the shutter.
 - Only one shutter is open at a time. One that closed because the vacuum was lost shows as `tripped`, and stays closed until `RESUME`.
 - While a recipe runs, `CLOSE` and `ABORT` are the only controls that work. While it's paused, all do but `OPEN`, `RUN` and `UNLOAD`, and `END` counts as finishing its step.

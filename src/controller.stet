@@ -256,8 +256,11 @@ pub fn Controller.abort(edit self) {
 }
 
 fn Controller.check_no_run(self) {
-  if @run is not none {
-    fail if @is_running() { Refusal.running } else { Refusal.paused }
+  match @run?.progress {
+    none => {}
+    some(:running) => fail Refusal.running
+    some(:paused) => fail Refusal.paused
+    some(:stuck(_)) => fail Refusal.stuck
   }
 }
 

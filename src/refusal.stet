@@ -27,4 +27,5 @@ pub table Refusal | explanation: Str {
   no_run          | "no recipe has been started"
   missing         | "there's no such record"
   full            | "there's no room for another record, so DELETE one"
+  stuck           | "a recipe is stuck at a step that can't be cut off, so ABORT it"
 }
