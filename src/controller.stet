@@ -174,6 +174,15 @@ pub fn Controller.operate(edit self, control: Control) {
       and later.is_ended_by_hand(earlier)
   }
 
+  // Unless a recipe is running, LOAD needs only an empty, vented chamber, and END only a layer.
+  claim if control is :load(_) and not (old self).is_running() {
+    succeeds == (old @chamber.coating is none and (old @chamber).vessel.is_vented())
+  }
+
+  claim if control is :end and not (old self).is_running() {
+    succeeds == (old @chamber.coating?.unfinished is not none)
+  }
+
   // With room on the lenses and everything ready, a layer is refused only for its cutoff.
   claim if control is :open(step) and old @run is none and (old @chamber).can_begin(step.material) {
     succeeds or (step.cutoff is not :hand and (fails Refusal.flat or fails Refusal.unreachable))
@@ -215,6 +224,13 @@ pub fn Controller.unload(edit self) -> Coating {
   }
 
   claim if fails { self == old self }
+
+  // The lenses come out just when the chamber is vented, and no layer or run is unfinished.
+  claim succeeds
+    == (old @run is none
+      and old @chamber.coating is some(lenses)
+      and lenses.unfinished is none
+      and (old @chamber).vessel.is_vented())
 
   @check_no_run()
   @chamber.unload()
@@ -306,6 +322,14 @@ pub fn Controller.tick(edit self, jolt: Jolt) {
   // Only a running recipe opens a shutter by itself.
   claim if old @chamber.shutter is not :open and @chamber.shutter is :open {
     old @run?.progress is some(:running)
+  }
+
+  // Nor does anything else move the valve or a heater, so a paused run leaves them to the engineer.
+  claim if not (old self).is_running() {
+    @chamber.vessel.valve == old @chamber.vessel.valve
+      and every at, source in @chamber.vessel.sources {
+        source.is_on == (old @chamber).vessel.sources[at].is_on
+      }
   }
 
   // A recipe never holds a layer up.
