@@ -37,3 +37,13 @@ test "however far the rate is pushed, it stays within a quarter of the material'
   expect rate_after(material, 0) == usual
   expect rate_after(material, max_jolt) == fastest
 }
+
+test "a rate that has been pushed comes back to the usual one" {
+  var chamber = depositing(:mgf2)
+  jolt = each(-max_jolt, max_jolt)
+  for _ in 0..100 { chamber.tick(jolt) }
+  expect chamber.gain() != 0.08
+
+  for _ in 0..600 { chamber.tick(0) }
+  expect chamber.gain() == 0.08
+}

@@ -66,6 +66,14 @@ test "a refusal keeps the connection open, but a line that isn't a command close
   })
 }
 
+test "a line that isn't UTF-8 isn't a command" {
+  with_server(() => {
+    reply = write_bytes("stranger", concat(["RECIPE ", [u8(0xff)], "\nPUMP\n"]), 1s)
+    expect reply.bytes() == "ERR unknown there's no such command\n" and reply.is_closed()
+    expect send("engineer", "STATUS").contains("valve=venting")
+  })
+}
+
 test "a line may have 4,096 bytes" {
   with_server(() => {
     expect send("engineer", "RECIPES".pad_end(4_096)) == "OK 0"
@@ -290,6 +298,14 @@ test "a clock that has no time left to sleep holds up neither a command nor a sh
     since = checkpoint()
     send_sigterm()
     expect since.exit_codes() == [0]
+  })
+}
+
+test "time goes on once the chamber has settled, so a sealed one loses its vacuum" {
+  with_server(() => {
+    send_all(["PUMP", "WAIT", "SEAL"])
+    wait(30s)
+    expect send("engineer", "STATUS").starts_with("OK valve=sealed pressure=1.000000 vacuum=poor")
   })
 }
 
