@@ -83,6 +83,9 @@ test "on any stack, an accepted cutoff comes within one cycle of the signal" (
 
   swing = Coating { glass, layers }.stack().swing(material, light)
 
+  // The fastest that this material can grow, which leaves the widest gaps between readings.
+  gain: Gain = Nanometers.units(material.rate.units * 5 / 4 / 10)
+
   var cutoffs: List<Cutoff> = [:max, :min]
   for edge in [swing.low + 0.01, swing.high - 0.01] {
     if Reflectance.of(edge) is some(level) { cutoffs.extend([:rise(level), :fall(level)]) }
@@ -91,7 +94,7 @@ test "on any stack, an accepted cutoff comes within one cycle of the signal" (
   for cutoff in cutoffs {
     var coating = Coating { glass, layers }
     coating.begin_layer(Step { material, wavelength: light, cutoff }) catch _ { continue }
-    while coating.unfinished is not none { coating.grow(0.1) }
+    while coating.unfinished is not none { coating.grow(gain) }
 
     // A cycle is half a wave. A turning point that's too near the start to count adds a little.
     layer = coating.layers[layers.size]
