@@ -109,9 +109,9 @@ pub fn Coating.grow(edit self, gain: Gain) {
   // **Cutoff.** It ends at the reading that the monitor calls for, and otherwise only at the limit.
   claim if old @unfinished is some(was) {
     match @unfinished {
-      some(top) => not was.monitor.is_due(was.step.cutoff, top.monitor.latest)
+      some(top) => not was.monitor.is_due(was.step, top.monitor.latest)
       none => @layers.last() is some(layer)
-        and (was.monitor.is_due(was.step.cutoff, layer.signal) or layer.thickness == 5_000)
+        and (was.monitor.is_due(was.step, layer.signal) or layer.thickness == 5_000)
     }
   }
 
@@ -119,9 +119,7 @@ pub fn Coating.grow(edit self, gain: Gain) {
   claim if old @unfinished is some(was) {
     signal = @stack().reflectance(was.step.wavelength)
     match @unfinished {
-      some(top) => top.monitor.latest == signal
-        and top.monitor.lowest == min(was.monitor.lowest, signal)
-        and top.monitor.highest == max(was.monitor.highest, signal)
+      some(top) => top.monitor.follows(was.monitor, signal)
       none => @layers.last() is some(layer) and layer.signal == signal
     }
   }
@@ -140,7 +138,7 @@ fn Coating.take_reading(edit self) {
   stack = @stack()
   edit top = @unfinished else panic("a layer has begun")
   signal = stack.reflectance(top.step.wavelength)
-  is_due = top.monitor.is_due(top.step.cutoff, signal)
+  is_due = top.monitor.is_due(top.step, signal)
   top.monitor.record(signal)
   if is_due { @finish(:signal) } else if top.thickness == max_thickness { @finish(:limit) }
 }
@@ -181,14 +179,13 @@ pub spec fn Coating.has_grown_from(self, earlier: Coating) -> Bool {
     signal = top.monitor.latest
     return top.step == was.step
       and earlier.may_read(top.thickness, signal)
-      and top.monitor.lowest == min(was.monitor.lowest, signal)
-      and top.monitor.highest == max(was.monitor.highest, signal)
-      and not was.monitor.is_due(was.step.cutoff, signal)
+      and top.monitor.follows(was.monitor, signal)
+      and not was.monitor.is_due(was.step, signal)
       and top.thickness < 5_000
   }
 
   layer = @layers.last() else return false
-  is_due = was.monitor.is_due(was.step.cutoff, layer.signal)
+  is_due = was.monitor.is_due(was.step, layer.signal)
   @has_added(earlier.layers, was.step, layer.thickness)
     and earlier.may_read(layer.thickness, layer.signal)
     and (if is_due { layer.ending is :signal } else { layer.ending is :limit })
@@ -217,9 +214,7 @@ pub spec fn Coating.has_just_begun(self) -> Bool {
   @unfinished is some(top)
     and top.thickness == 0
     and @signal_beneath() is some(signal)
-    and top.monitor.latest == signal
-    and top.monitor.lowest == signal
-    and top.monitor.highest == signal
+    and top.monitor.has_only_read(signal)
 }
 
 // Whether the unfinished layer could be this thick a tick from now, and would then give this

@@ -1,4 +1,5 @@
 import ./protocol
+import ./units { Nanometers }
 
 // Handles a line as talk.stet does, but without a disk. A refusal is cut down to its name.
 fn send(edit state: State, line: Str) -> Text {
@@ -164,6 +165,40 @@ test "a layer that's interrupted right at its turning point still ends there" {
   send_all(edit state, ["COOL mgf2", "WAIT", "HEAT mgf2", "WAIT", "RESUME", "WAIT"])
   [layer] = state.coating(none).layers[..] else panic("there's one layer")
   expect 99.715 < layer.thickness < 100.3
+}
+
+// The lenses are under vacuum, and these sources are ready.
+fn state_with(glass: Str, materials: [Str]) -> State {
+  var state = State.new()
+  send_all(edit state, ["LOAD {glass}", "PUMP", "WAIT"])
+  for material in materials { send_all(edit state, ["HEAT {material}"]) }
+  send_all(edit state, ["WAIT"])
+  state
+}
+
+test "a cutoff with `after` comes on a later swing of the signal" {
+  cases: List<(Text, Nanometers)> = [
+    ("tio2 450 rise 12.0000", 13.3),
+    ("tio2 450 rise 12.0000 after 1", 106.2),
+    ("tio2 450 rise 12.0000 after 2", 106.2),
+    ("tio2 450 rise 12.0000 after 3", 199.1),
+    ("tio2 450 rise 12.0000 after 20", 942.2),
+    ("tio2 550 max after 1", 175.7),
+    ("tio2 550 min after 1", 117.1),
+  ]
+
+  (step, thickness) = each(cases)
+  var state = state_with("crown", ["tio2"])
+  send_all(edit state, ["RECIPE later {step}", "OPEN {step}", "WAIT"])
+  expect (state.coating(none).layers[0].thickness - thickness).abs() <= 0.1
+  expect endings(edit state) == ["signal {step}"]
+  expect send(edit state, "RECIPE later") == "OK 1\n{step}"
+}
+
+test "a later swing is refused just as the first one is" {
+  var state = state_with("silica", ["sio2", "mgf2"])
+  expect send(edit state, "OPEN sio2 550 max after 2") == "ERR flat"
+  expect send(edit state, "OPEN mgf2 550 rise 5 after 2") == "ERR unreachable"
 }
 
 test "a shutter that has tripped stays closed when the vacuum comes back" {
@@ -412,6 +447,15 @@ test "a malformed line is told what's wrong with it" {
     ("RECIPE a mgf2 99999999999999999999 min", "bad_wavelength"),
     ("RECIPE a mgf2 550", "bad_cutoff"),
     ("RECIPE a mgf2 550 min 2", "bad_cutoff"),
+    ("OPEN mgf2 550 max after 0", "bad_cutoff"),
+    ("OPEN mgf2 550 max after 21", "bad_cutoff"),
+    ("OPEN mgf2 550 hand after 1", "bad_cutoff"),
+    ("OPEN mgf2 550 max after", "bad_cutoff"),
+    ("OPEN mgf2 550 max after -1", "bad_cutoff"),
+    ("OPEN mgf2 550 max after 1.5", "bad_cutoff"),
+    ("OPEN mgf2 550 max after 1 after 2", "bad_cutoff"),
+    ("OPEN mgf2 550 after 1", "bad_cutoff"),
+    ("OPEN mgf2 550 rise after 1", "bad_cutoff"),
     ("RECIPE a mgf2 550 fall -1", "bad_level"),
     ("RECIPE a mgf2 550 rise 100.0001", "bad_level"),
     ("RECIPE a mgf2 550 rise 1.00001", "bad_level"),

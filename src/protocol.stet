@@ -1,7 +1,7 @@
 // Parses a line into a request. README.md lists the commands.
 import ./controller { Control }
 import ./materials { Glass, Material }
-import ./recipes { Cutoff, Recipe, RecipeName, Step }
+import ./recipes { Cutoff, Recipe, RecipeName, Step, Turns }
 import ./refusal { Refusal }
 import ./state { BatchId }
 import ./units { Percent, Reflectance, Wavelength }
@@ -84,11 +84,17 @@ fn parse_recipe(words: [Str]) -> Recipe {
 
 fn parse_step(words: [Str]) -> Step {
   [material, wavelength, ..] = words else fail Refusal.arguments
-  Step {
+  after_at = words.size - 2
+  has_after = after_at > 2 and words[after_at] == "after"
+  step = Step {
     material: parse_material(material),
     wavelength: parse_wavelength(wavelength),
-    cutoff: parse_cutoff(words[2..]),
+    cutoff: parse_cutoff(words[2..if has_after { after_at } else { words.size }]),
+    after: if has_after { parse_turns(words[after_at + 1]) } else { 0 },
   }
+
+  if has_after and step.cutoff is :hand { fail Refusal.bad_cutoff }
+  step
 }
 
 fn parse_material(word: Str) -> Material { Material.from_name(word) else fail Refusal.bad_material }
@@ -107,6 +113,12 @@ fn parse_cutoff(words: [Str]) -> Cutoff {
     ["fall", level] => :fall(parse_level(level))
     else => fail Refusal.bad_cutoff
   }
+}
+
+fn parse_turns(word: Str) -> Turns {
+  count = word.parse_digits(10) else fail Refusal.bad_cutoff
+  if count == 0 { fail Refusal.bad_cutoff }
+  Turns.of(count) else fail Refusal.bad_cutoff
 }
 
 fn parse_level(word: Str) -> Reflectance {

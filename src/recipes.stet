@@ -12,8 +12,15 @@ pub type Cutoff =
   | fall(level: Reflectance)  // The reflection drops to this level.
   | hand                      // Only the engineer ends the layer.
 
+pub type Turns = Int where 0 <= it <= 20
+
 // One layer: what it's made of, the light in which the test glass is watched, and when to stop.
-pub data Step { material: Material, wavelength: Wavelength, cutoff: Cutoff }
+pub data Step {
+  material: Material,
+  wavelength: Wavelength,
+  cutoff: Cutoff,
+  after: Turns = 0,  // The cutoff applies only once the signal has turned this many times.
+}
 
 pub type RecipeName = Text where is_name(it)
 

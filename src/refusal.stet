@@ -8,7 +8,7 @@ pub table Refusal | explanation: Str {
   bad_material    | "the materials are mgf2, sio2, al2o3, zro2 and tio2"
   bad_glass       | "the glasses are silica, crown and flint"
   bad_wavelength  | "a wavelength is a whole number of nanometers from 380 to 780"
-  bad_cutoff      | "a cutoff is max, min, rise PERCENT, fall PERCENT or hand"
+  bad_cutoff      | "a cutoff is hand, or max, min, rise PERCENT or fall PERCENT [after 1 to 20]"
   bad_level       | "a level is a percentage from 0 to 100, with at most four decimal places"
   too_many_layers | "a coating has at most 100 layers"
   hot             | "the chamber can't be vented while a source is on or above 100 C"

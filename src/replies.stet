@@ -108,5 +108,7 @@ fn step_text(step: Step) -> Text {
     :hand => "hand"
   }
 
-  "{step.material.name} {step.wavelength} {cutoff}"
+  var text = "{step.material.name} {step.wavelength} {cutoff}"
+  if step.after > 0 { text.add(" after {step.after}") }
+  text
 }
