@@ -1,5 +1,3 @@
-import ./units { Nanometers }
-
 type Films = List<Film> where it.size <= 100
 
 fn film(material: Material, thickness: Thickness) -> Film { Film { material, thickness } }
@@ -63,4 +61,41 @@ test "a growing film's reflection spans its swing" (
 
   expect seen.min() is some(low) and swing.low <= low <= swing.low + 0.002
   expect seen.max() is some(high) and swing.high - 0.002 <= high <= swing.high
+}
+
+test "a trace gives exactly what the whole stack reflects" (
+  glass: Glass,
+  films: Films,
+  top: Film,
+  light: Wavelength,
+) {
+  expect Stack { glass, films }.trace(top.material, light).at(top.thickness)
+    == Stack { glass, films: films + [top] }.reflectance(light)
+}
+
+test "a trace goes from one end of its swing to the other between its turning points" (
+  glass: Glass,
+  films: Films,
+  material: Material,
+  light: Wavelength,
+) {
+  stack = Stack { glass, films }
+  (trace, swing) = (stack.trace(material, light), stack.swing(material, light))
+  points = trace.turning_points(500)
+  expect points.size >= 3
+
+  var from: Thickness = 0
+  for at, to in points {
+    seen = List.filled_by(101, part => {
+      trace.at(from + Nanometers.units((to - from).units * part / 100))
+    })
+
+    expect seen.is_sorted() or seen.reversed().is_sorted()
+    if at > 0 {
+      expect (min(seen[0], seen[100]) - swing.low).abs() <= 0.0001
+      expect (max(seen[0], seen[100]) - swing.high).abs() <= 0.0001
+    }
+
+    from = to
+  }
 }
