@@ -1,8 +1,8 @@
 // The whole machine: the vessel, the lenses inside it, and the shutters between the sources and the
 // lenses. Every control has its interlocks here, whoever works it.
 import server/store
-import ./coating { Coating, Gain }
-import ./materials { Glass, Material }
+import ./coating { Coating }
+import ./materials { Gain, Glass, Material }
 import ./recipes { Step }
 import ./refusal { Refusal }
 import ./units { Nanometers }
@@ -69,7 +69,7 @@ pub fn Chamber.gain(self) -> Gain? {
 
 // This rounds toward the usual gain, so that rounding never takes the rate past the drift's limit.
 fn gain_at(material: Material, drift: Drift) -> Gain {
-  usual = material.rate.units / 10
+  usual = material.usual_gain().units
   Nanometers.units(usual + usual * drift / 10_000)
 }
 

@@ -1,15 +1,12 @@
 // What has been deposited on one batch of lenses. The test glass is of the same glass, and gets the
 // same layers.
 import server/store
-import ./materials { Glass }
+import ./materials { Gain, Glass }
 import ./monitor { Monitor }
 import ./optics { Film, Stack }
 import ./recipes { Step, max_layers }
 import ./refusal { Refusal }
 import ./units { Nanometers, Reflectance, Thickness, max_thickness }
-
-// What a layer gains in one tick.
-pub type Gain = Nanometers where 0.001 <= it <= 0.1
 
 // What ended a layer: its signal, the engineer, or the limit on its thickness.
 pub type Ending = signal | hand | limit

@@ -4,6 +4,9 @@ import ./units { Celsius, Nanometers, Wavelength }
 // How much a layer usually grows in a second.
 pub type Rate = Nanometers where 0.1 <= it <= 0.8
 
+// What a layer gains in one tick.
+pub type Gain = Nanometers where 0.001 <= it <= 0.1
+
 // The coefficients of Cauchy's equation for a refractive index, with b in square micrometers.
 pub data Cauchy { a: F64, b: F64 }
 
@@ -24,6 +27,18 @@ pub table Material | working_temperature: Celsius | rate: Rate | index: Cauchy {
 // Whether growing this much in a tenth of a second is within a quarter of the usual rate.
 pub spec fn Material.may_gain(self, gain: Nanometers) -> Bool {
   3 * @rate <= 4 * (10 * gain) <= 5 * @rate
+}
+
+pub fn Material.usual_gain(self) -> Gain {
+  claim 10 * result == @rate
+
+  Nanometers.units(@rate.units / 10)
+}
+
+pub fn Material.fastest_gain(self) -> Gain {
+  claim @may_gain(result) and not @may_gain(result + 0.001)
+
+  Nanometers.units(@rate.units * 5 / 4 / 10)
 }
 
 pub const material_count = Material.all.size

@@ -1,6 +1,6 @@
 // How an engineer asks for a layer, and for a whole stack of them.
 import ./materials { Material }
-import ./units { Reflectance, Wavelength }
+import ./units { Nanometers, Reflectance, Wavelength }
 
 pub const max_layers = 100
 
@@ -14,12 +14,16 @@ pub type Cutoff =
 
 pub type Turns = Int where 0 <= it <= 20
 
+// A thickness that a layer can be asked to have.
+pub type Target = Nanometers where 5 <= it <= 1_000
+
 // One layer: what it's made of, the light in which the test glass is watched, and when to stop.
 pub data Step {
   material: Material,
   wavelength: Wavelength,
   cutoff: Cutoff,
-  after: Turns = 0,  // The cutoff applies only once the signal has turned this many times.
+  after: Turns = 0,        // The cutoff applies only once the signal has turned this many times.
+  target: Target? = none,  // What the engineer asked for, if the server picked the rest.
 }
 
 pub type RecipeName = Text where is_name(it)
