@@ -3,7 +3,7 @@
 import server/store
 import ./coating { Coating }
 import ./materials { Gain, Glass, Material }
-import ./recipes { Step }
+import ./recipes { Instruction }
 import ./refusal { Refusal }
 import ./units { Nanometers }
 import ./vessel { Valve, Vessel }
@@ -106,13 +106,16 @@ pub fn Chamber.unload(edit self) -> Coating {
 
 // ## Layers
 
-pub fn Chamber.begin_layer(edit self, step: Step) {
-  claim if succeeds { @shutter is :open and @coating?.unfinished?.step == step }
+pub fn Chamber.begin_layer(edit self, instruction: Instruction) {
+  claim if succeeds {
+    @shutter is :open and @coating?.unfinished is some(top) and top.step.carries_out(instruction)
+  }
+
   claim if fails { self == old self }
 
   var coating = @loaded()
-  coating.begin_layer(step)
-  @check_ready(step.material)
+  coating.begin_layer(instruction)
+  @check_ready(instruction.material())
   @coating = coating
   @shutter = :open
 }

@@ -1,3 +1,5 @@
+import ./recipes { Step }
+
 // Lenses are under vacuum, and a layer that only the engineer ends has just begun.
 fn depositing(material: Material) -> Chamber {
   var chamber = Chamber.new()
@@ -6,7 +8,7 @@ fn depositing(material: Material) -> Chamber {
   while not chamber.is_settled() { chamber.tick(0) }
   chamber.heat(material)
   while not chamber.is_settled() { chamber.tick(0) }
-  chamber.begin_layer(Step { material, wavelength: 550, cutoff: :hand })
+  chamber.begin_layer(:by_signal(Step { material, wavelength: 550, cutoff: :hand }))
   chamber
 }
 

@@ -4,7 +4,8 @@ import server/store
 import ./materials { Gain, Glass }
 import ./monitor { Monitor }
 import ./optics { Film, Stack }
-import ./recipes { Step, max_layers }
+import ./picker
+import ./recipes { Instruction, Step, max_layers }
 import ./refusal { Refusal }
 import ./units { Nanometers, Reflectance, Thickness, max_thickness }
 
@@ -65,28 +66,47 @@ pub fn Coating.stack(self) -> Stack {
   Stack { glass: @glass, films }
 }
 
-pub fn Coating.begin_layer(edit self, step: Step) {
+pub fn Coating.begin_layer(edit self, instruction: Instruction) {
   claim @layers == old @layers
   claim if fails { @unfinished == old @unfinished }
   claim if succeeds {
-    old @unfinished is none and @unfinished is some(top) and top.step == step and top.thickness == 0
+    old @unfinished is none
+      and @unfinished is some(top)
+      and top.step.carries_out(instruction)
+      and top.thickness == 0
+  }
+
+  // **Thickness.** The pick is made for the layers that are really beneath.
+  claim if succeeds and instruction is :by_thickness(material, target) {
+    @unfinished?.step == picker.pick((old self).stack(), material, target)
   }
 
   // The monitor starts afresh, from the reflection of the layers beneath.
   claim if succeeds { @has_just_begun() }
   claim if succeeds {
-    @unfinished?.monitor == Monitor((old self).stack().reflectance(step.wavelength))
+    @unfinished is some(top)
+      and top.monitor == Monitor((old self).stack().reflectance(top.step.wavelength))
   }
 
   if @unfinished is not none { fail Refusal.unfinished }
   if @layers.size >= max_layers { fail Refusal.too_many_layers }
 
   stack = @stack()
-  monitor.check_reachable(step.cutoff, stack.swing(step.material, step.wavelength))
+  step = step_for(instruction, stack)
   @unfinished = Unfinished {
     step,
     thickness: 0,
     monitor: Monitor(stack.reflectance(step.wavelength)),
+  }
+}
+
+fn step_for(instruction: Instruction, beneath: Stack) -> Step {
+  match instruction {
+    :by_signal(step) => {
+      monitor.check_reachable(step.cutoff, beneath.swing(step.material, step.wavelength))
+      step
+    }
+    :by_thickness(material, target) => picker.pick(beneath, material, target) else fail Refusal.flat
   }
 }
 

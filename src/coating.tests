@@ -3,7 +3,7 @@ import ./recipes { Cutoff }
 import ./units { Wavelength }
 
 fn deposit(edit coating: Coating, material: Material, light: Wavelength, cutoff: Cutoff) -> Layer {
-  coating.begin_layer(Step { material, wavelength: light, cutoff })
+  coating.begin_layer(:by_signal(Step { material, wavelength: light, cutoff }))
   while coating.unfinished is not none { coating.grow(0.05) }
   coating.layers[coating.layers.size - 1]
 }
@@ -57,12 +57,12 @@ test "a coating takes 100 layers, one at a time" {
   step = Step { material: :mgf2, wavelength: 550, cutoff: :hand }
   for _ in 0..100 {
     expect coating.end_layer() fails :no_layer
-    coating.begin_layer(step)
-    expect coating.begin_layer(step) fails :unfinished
+    coating.begin_layer(:by_signal(step))
+    expect coating.begin_layer(:by_signal(step)) fails :unfinished
     coating.end_layer()
   }
 
-  expect coating.begin_layer(step) fails :too_many_layers
+  expect coating.begin_layer(:by_signal(step)) fails :too_many_layers
 }
 
 type Base = List<(Material, Thickness)> where it.size <= 6
@@ -93,7 +93,10 @@ test "on any stack, an accepted cutoff comes within one cycle of the signal" (
 
   for cutoff in cutoffs {
     var coating = Coating { glass, layers }
-    coating.begin_layer(Step { material, wavelength: light, cutoff }) catch _ { continue }
+    coating.begin_layer(:by_signal(Step { material, wavelength: light, cutoff })) catch _ {
+      continue
+    }
+
     while coating.unfinished is not none { coating.grow(gain) }
 
     // A cycle is half a wave. A turning point that's too near the start to count adds a little.

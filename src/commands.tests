@@ -456,6 +456,15 @@ test "a malformed line is told what's wrong with it" {
     ("OPEN mgf2 550 max after 1 after 2", "bad_cutoff"),
     ("OPEN mgf2 550 after 1", "bad_cutoff"),
     ("OPEN mgf2 550 rise after 1", "bad_cutoff"),
+    ("OPEN mgf2 thickness 4.999", "bad_thickness"),
+    ("OPEN mgf2 thickness 1000.001", "bad_thickness"),
+    ("OPEN mgf2 thickness 12.3456", "bad_thickness"),
+    ("OPEN mgf2 thickness ten", "bad_thickness"),
+    ("OPEN mgf2 thickness", "bad_thickness"),
+    ("OPEN mgf2 thickness 100 after 1", "bad_thickness"),
+    ("OPEN gold thickness 100", "bad_material"),
+    ("OPEN mgf2 550 rise 3 for 100", "bad_cutoff"),
+    ("RECIPE a mgf2 550 min, mgf2 thickness -5", "bad_thickness"),
     ("RECIPE a mgf2 550 fall -1", "bad_level"),
     ("RECIPE a mgf2 550 rise 100.0001", "bad_level"),
     ("RECIPE a mgf2 550 rise 1.00001", "bad_level"),
@@ -476,6 +485,100 @@ test "there's room for 1,000 recipes of up to 100 layers" {
 
   expect send(edit state, "RECIPE extra mgf2 550 min") == "ERR full"
   expect send(edit state, "RECIPE 7 sio2 550 min") == "OK"
+}
+
+// ## Steps by thickness
+
+const ar4 =
+  "RECIPE ar4 tio2 thickness 12.5, sio2 thickness 33, tio2 thickness 115, mgf2 thickness 92"
+
+const ar4_design: List<Nanometers> = [12.5, 33, 115, 92]
+
+// Whether a reply to LAYERS lists just these thicknesses, each ended by its signal within 0.2 nm.
+fn meets_design(reply: Str, design: [Nanometers]) -> Bool {
+  lines = reply.lines()
+  lines[0] == "OK {design.size}" and every at, target in design {
+    words = lines[at + 1].words().list()
+    Nanometers.read(words[1]) is some(thickness)
+      and (thickness - target).abs() <= 0.2
+      and words[3] == "signal"
+      and lines[at + 1].ends_with(" for {target}")
+  }
+}
+
+// The mean of a reply to CURVE, from 420 to 680 nm.
+fn mean_reflectance(reply: Str) -> F64 {
+  percents = reply.lines()[5..32].map(line => line.cut(' ').1?.to_float() else panic("no curve"))
+  percents.sum() / 27.0
+}
+
+test "a recipe lists its steps by thickness among the others" {
+  var state = State.new()
+  send_all(edit state, [ar4, "RECIPE mixed ZrO2 Thickness 5, sio2 550 min, mgf2 thickness 1000"])
+  expect send(edit state, "RECIPE ar4").lines()[..2] == ["OK 4", "tio2 thickness 12.500"]
+  expect send(edit state, "RECIPE mixed")
+    == "OK 3\nzro2 thickness 5.000\nsio2 550 min\nmgf2 thickness 1000.000"
+}
+
+test "a design comes out at its thicknesses, whatever the glass" {
+  var state = State.new()
+  glass = each("crown", "flint")
+  send_all(edit state, [ar4, "LOAD {glass}", "RUN ar4", "WAIT"])
+  curve = send(edit state, "UNLOAD")
+  expect meets_design(send(edit state, "LAYERS 1"), ar4_design)
+  if glass == "crown" { expect 0.36 < mean_reflectance(curve) < 0.40 }
+}
+
+const mirror =
+  "RECIPE mirror " + List.filled(20, "tio2 thickness 58.5, sio2 thickness 94.2").join(",")
+
+test "a mirror that's given by thickness runs to its end" {
+  var state = State.new()
+  send_all(edit state, [mirror, "LOAD crown", "RUN mirror", "WAIT"])
+  pair: List<Nanometers> = [58.5, 94.2]
+  design = List.filled_by(40, at => pair[at % 2])
+  expect meets_design(send(edit state, "LAYERS"), design)
+  expect state.coating(none).stack().reflectance(550) > 99.99
+}
+
+test "a layer by thickness keeps its pick and its thickness, however it's interrupted" {
+  var state = ready_state()
+  send_all(edit state, ["OPEN mgf2 thickness 700"])
+  [unfinished] = endings(edit state)[..] else panic("there's one layer")
+  expect unfinished.starts_with("unfinished mgf2 ") and unfinished.ends_with(" for 700.000")
+
+  interruption = each("CLOSE", "COOL mgf2", "SEAL")
+  while state.coating(none).unfinished is not none {
+    expect endings(edit state) == [unfinished]
+    send_all(edit state, [interruption, "WAIT", "PUMP", "WAIT", "HEAT mgf2", "WAIT"])
+    if state.coating(none).unfinished is not none { send_all(edit state, ["RESUME"]) }
+    pass(edit state, 300)
+  }
+
+  expect meets_design(send(edit state, "LAYERS"), [700])
+  expect endings(edit state) == [unfinished.replace("unfinished", "signal")]
+}
+
+test "END cuts a layer by thickness short, and the next is picked for what's really there" {
+  var state = ready_state()
+  send_all(edit state, ["RECIPE two mgf2 thickness 100, tio2 thickness 50", "RUN two"])
+  pass(edit state, 500)
+  send_all(edit state, ["CLOSE", "END", "RESUME", "WAIT"])
+  [cut, whole] = state.coating(none).layers[..] else panic("there are two layers")
+  expect cut.thickness < 60 and cut.ending is :hand and cut.step.target == 100
+  expect (whole.thickness - 50).abs() <= 0.2
+}
+
+test "a thickness that no wavelength can hold is refused as flat, and a run sticks at it" {
+  var state = state_with("silica", ["sio2", "mgf2"])
+  expect send(edit state, "OPEN sio2 thickness 100") == "ERR flat"
+  expect send(edit state, "LAYERS") == "OK 0"
+
+  send_all(edit state, ["RECIPE same sio2 thickness 100", "RUN same", "WAIT"])
+  expect field(state, "run") == "stuck:flat" and not send(edit state, "STATUS").contains("=on:")
+
+  send_all(edit state, ["ABORT", "HEAT mgf2", "WAIT", "OPEN mgf2 thickness 5", "WAIT"])
+  expect meets_design(send(edit state, "LAYERS"), [5])
 }
 
 // ## An engineer who does things at random

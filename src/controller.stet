@@ -4,7 +4,7 @@ import server/store
 import ./chamber { Chamber, Jolt }
 import ./coating { Coating }
 import ./materials { Glass, Material }
-import ./recipes { Recipe, RecipeName, Step, max_layers }
+import ./recipes { Instruction, Recipe, RecipeName, max_layers }
 import ./refusal { Refusal }
 import ./vessel { Valve }
 
@@ -14,7 +14,7 @@ pub type Control =
   | heat(Material)
   | cool(Material)
   | load(Glass)
-  | open(Step)
+  | open(Instruction)
   | close
   | resume
   | end
@@ -72,9 +72,12 @@ fn Run.is_followed_by(self, coating: Coating) -> Bool {
   done = coating.layers.size - @layers_before
   0 <= done <= @recipe.steps.size
     and (every at in 0..done {
-      coating.layers[@layers_before + at].step == @recipe.steps[at]
+      coating.layers[@layers_before + at].step.carries_out(@recipe.steps[at])
     })
-    and (coating.unfinished is none or coating.unfinished?.step == @recipe.steps.get(done))
+    and match coating.unfinished {
+      some(top) => @recipe.steps.get(done) is some(next) and top.step.carries_out(next)
+      none => true
+    }
 }
 
 pub fn Controller.new() -> Controller { Controller {} }
@@ -164,7 +167,8 @@ pub fn Controller.operate(edit self, control: Control) {
       and @chamber.coating is some(later)
       and later.is_untouched_since(earlier)
       and earlier.unfinished is none
-      and later.unfinished?.step == step
+      and later.unfinished is some(top)
+      and top.step.carries_out(step)
       and @chamber.shutter is :open
   }
 
@@ -184,8 +188,14 @@ pub fn Controller.operate(edit self, control: Control) {
   }
 
   // With room on the lenses and everything ready, a layer is refused only for its cutoff.
-  claim if control is :open(step) and old @run is none and (old @chamber).can_begin(step.material) {
-    succeeds or (step.cutoff is not :hand and (fails Refusal.flat or fails Refusal.unreachable))
+  claim if control is :open(step)
+      and old @run is none
+      and (old @chamber).can_begin(step.material()) {
+    match step {
+      :by_signal(given) => succeeds
+        or (given.cutoff is not :hand and (fails Refusal.flat or fails Refusal.unreachable))
+      :by_thickness(_, _) => succeeds or fails Refusal.flat
+    }
   }
 
   // **Recipes.** A running one has the controls. It can always be paused, and then resumed.
@@ -352,22 +362,22 @@ pub fn Controller.tick(edit self, jolt: Jolt) {
 
 // Does whatever brings this step nearer, from any state that the engineer left the chamber in. With
 // no step left, it heads for a vented chamber.
-fn steer(edit chamber: Chamber, next: Step?) {
+fn steer(edit chamber: Chamber, next: Instruction?) {
   // It may begin a layer, but only the signal ends one.
   claim if old chamber.coating is some(earlier) {
     chamber.coating is some(later) and later.is_untouched_since(earlier)
   }
 
-  cool_all_but(edit chamber, next?.material)
+  cool_all_but(edit chamber, next?.material())
   step = next else {
     if not chamber.vessel.has_hot_source() { chamber.set_valve(:venting) }
     return
   }
 
   chamber.set_valve(:pumping)
-  if chamber.vessel.can_heat() { chamber.heat(step.material) }
+  if chamber.vessel.can_heat() { chamber.heat(step.material()) }
 
-  is_ready = chamber.vessel.has_good_vacuum() and chamber.vessel.is_evaporating(step.material)
+  is_ready = chamber.vessel.has_good_vacuum() and chamber.vessel.is_evaporating(step.material())
   if chamber.shutter is :open or not is_ready { return }
   if chamber.coating?.unfinished is none {
     chamber.begin_layer(step)
@@ -410,14 +420,14 @@ spec fn Controller.work_left(self) -> (Int, Int, Int, Int, Int, Int, Int) {
       0,
     )
 
-  source = vessel.sources[Int(step.material)]
+  source = vessel.sources[Int(step.material())]
   (
     run.recipe.steps.size - done,
     (5_000 - (coating.unfinished?.thickness else 0)).units,
     one_unless(vessel.valve is :pumping),
     max(vessel.pressure - 0.005, 0).units,
     one_unless(source.is_on),
-    (step.material.working_temperature - source.temperature).abs(),
+    (step.material().working_temperature - source.temperature).abs(),
     one_unless(@chamber.shutter is :open),
   )
 }

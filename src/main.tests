@@ -371,6 +371,36 @@ test "a layer that was interrupted before a stop is exactly as it was after it, 
   })
 }
 
+// Waits until the top layer is this thick.
+fn wait_for_thickness(connection: Str, thickness: Nanometers) {
+  while layers(connection).last() is some((reached, _)) and reached < thickness {}
+}
+
+test "a count of turns and a pick both survive a pause, a stop and a lost vacuum" {
+  with_server(() => {
+    send_all(["LOAD crown", "PUMP", "WAIT", "HEAT tio2", "HEAT mgf2", "WAIT"])
+    send_all(["OPEN tio2 450 rise 12 after 3"])
+    wait_for_thickness("engineer", 70)
+    send_all(["CLOSE", "RESUME"])
+    wait_for_thickness("engineer", 120)
+    stop_and_restart(each(0..3))
+    expect send("after", "WAIT").starts_with("OK ")
+    [(first, "signal")] = layers("after")[..] else panic("the layer should be finished")
+    expect (first - 199.1).abs() <= 0.1
+
+    expect send("after", "OPEN mgf2 thickness 700") == "OK"
+    expect send("after", "SEAL") == "OK" and send("after", "WAIT").contains("shutter=tripped")
+    picked = send("after", "LAYERS").cut_text(" unfinished ").1 else panic("it has tripped")
+    for request in ["PUMP", "WAIT", "RESUME"] { expect send("after", request).starts_with("OK") }
+    wait_for_thickness("after", 400)
+    stop_and_restart(0)
+
+    expect send("last", "WAIT").starts_with("OK ")
+    expect 699.8 <= layers("last")[1].0 <= 700.2
+    expect send("last", "LAYERS").ends_with(" signal {picked}") and picked.ends_with(" for 700.000")
+  })
+}
+
 test "the chamber stands still while its disk is full, and then goes on" {
   with_server(() => {
     grow_part_of_a_layer()

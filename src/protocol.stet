@@ -1,10 +1,10 @@
 // Parses a line into a request. README.md lists the commands.
 import ./controller { Control }
 import ./materials { Glass, Material }
-import ./recipes { Cutoff, Recipe, RecipeName, Step, Turns }
+import ./recipes { Cutoff, Instruction, Recipe, RecipeName, Step, Target, Turns }
 import ./refusal { Refusal }
 import ./state { BatchId }
-import ./units { Percent, Reflectance, Wavelength }
+import ./units { Nanometers, Percent, Reflectance, Wavelength }
 
 pub type Request = query(Query) | command(Command) | wait | watch | quit
 
@@ -40,7 +40,7 @@ pub fn parse(line: [u8]) -> Request {
     ["cool", material] => by_hand(:cool(parse_material(material)))
     ["load", glass] => by_hand(:load(Glass.from_name(glass) else fail Refusal.bad_glass))
     ["unload"] => :command(:unload)
-    ["open", ..] => by_hand(:open(parse_step(words[1..])))
+    ["open", ..] => by_hand(:open(parse_instruction(words[1..])))
     ["close"] => by_hand(:close)
     ["resume"] => by_hand(:resume)
     ["end"] => by_hand(:end)
@@ -75,11 +75,22 @@ fn parse_batch(word: Str) -> BatchId { BatchId(word.parse_digits(10) else fail R
 
 fn parse_recipe(words: [Str]) -> Recipe {
   text = words.join(" ")
-  var steps = List<Step>()
-  for step in text.split(',') { steps.push(parse_step(step.words().list())) }
+  var steps = List<Instruction>()
+  for step in text.split(',') { steps.push(parse_instruction(step.words().list())) }
 
   if steps.size > recipes.max_layers { fail Refusal.too_many_layers }
   Recipe { steps }
+}
+
+fn parse_instruction(words: [Str]) -> Instruction {
+  [material, "thickness", ..] = words else return :by_signal(parse_step(words))
+  :by_thickness(parse_material(material), parse_target(words[2..]))
+}
+
+fn parse_target(words: [Str]) -> Target {
+  [word] = words else fail Refusal.bad_thickness
+  nanometers = Nanometers.read(word) else fail Refusal.bad_thickness
+  Target.of(nanometers) else fail Refusal.bad_thickness
 }
 
 fn parse_step(words: [Str]) -> Step {

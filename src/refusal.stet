@@ -20,7 +20,7 @@ pub table Refusal | explanation: Str {
   empty           | "there are no lenses in the chamber"
   unfinished      | "a layer is unfinished, so RESUME or END it"
   no_layer        | "no layer is unfinished"
-  flat            | "the signal would change too little to show a turning point"
+  flat            | "the signal would change too little to show a turning point or a thickness"
   unreachable     | "the signal would never get clearly past that level"
   running         | "a recipe is running, so CLOSE to pause it, or ABORT it"
   paused          | "a recipe is unfinished, so RESUME or ABORT it"
@@ -28,4 +28,5 @@ pub table Refusal | explanation: Str {
   missing         | "there's no such record"
   full            | "there's no room for another record, so DELETE one"
   stuck           | "a recipe is stuck at a step that can't be cut off, so ABORT it"
+  bad_thickness   | "a thickness is from 5 to 1000 nm, with at most three decimal places"
 }

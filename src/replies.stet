@@ -2,7 +2,7 @@
 import ./coating { Coating }
 import ./controller { Controller, Run }
 import ./materials { Material }
-import ./recipes { Recipe, Step }
+import ./recipes { Instruction, Recipe, Step }
 import ./refusal { Refusal }
 import ./units { Wavelength }
 import ./vessel { Vessel }
@@ -96,9 +96,16 @@ fn curve_line(coating: Coating, wavelength: Wavelength) -> Text {
   "{wavelength} {coating.stack().reflectance(wavelength)}"
 }
 
-pub fn recipe(saved: Recipe) -> List<Text> { saved.steps.map(step => step_text(step)) }
+pub fn recipe(saved: Recipe) -> List<Text> { saved.steps.map(step => instruction_text(step)) }
 
-// Writes a step as a command gives it.
+fn instruction_text(instruction: Instruction) -> Text {
+  match instruction {
+    :by_signal(step) => step_text(step)
+    :by_thickness(material, target) => "{material.name} thickness {target}"
+  }
+}
+
+// Writes a step as a command gives it, and then the thickness that it was picked for, if any.
 fn step_text(step: Step) -> Text {
   cutoff: Text = match step.cutoff {
     :max => "max"
@@ -110,5 +117,6 @@ fn step_text(step: Step) -> Text {
 
   var text = "{step.material.name} {step.wavelength} {cutoff}"
   if step.after > 0 { text.add(" after {step.after}") }
+  if step.target is some(target) { text.add(" for {target}") }
   text
 }

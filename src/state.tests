@@ -6,7 +6,7 @@ fn coating_of(thicknesses: [Int]) -> Coating {
   var coating = Coating(:crown)
   for tenths in thicknesses {
     if coating.unfinished is not none { coating.end_layer() }
-    coating.begin_layer(Step { material: :mgf2, wavelength: 550, cutoff: :hand })
+    coating.begin_layer(:by_signal(Step { material: :mgf2, wavelength: 550, cutoff: :hand }))
     for _ in 0..tenths { coating.grow(0.1) }
   }
 
