@@ -160,6 +160,30 @@ fn Coating.take_reading(edit self) {
   if is_due { @finish(:signal) } else if top.thickness == max_thickness { @finish(:limit) }
 }
 
+// Does what `grow` would at exactly the usual rate, until the layer ends. This is for trials, which
+// can't afford to work the whole stack out again for each reading.
+pub fn Coating.grow_to_end(edit self) {
+  require @unfinished is not none
+
+  claim @unfinished is none
+  claim old @unfinished is some(was)
+    and @layers.last() is some(layer)
+    and @has_added(old @layers, was.step, layer.thickness)
+
+  beneath = Coating { ..self, unfinished: none }.stack()
+  edit top = @unfinished else panic("a layer has begun")
+  trace = beneath.trace(top.step.material, top.step.wavelength)
+  gain = top.step.material.usual_gain()
+  loop {
+    top.thickness = min(top.thickness + gain, max_thickness)
+    signal = trace.at(top.thickness)
+    is_due = top.monitor.is_due(top.step, signal)
+    top.monitor.record(signal)
+    if is_due { return @finish(:signal) }
+    if top.thickness == max_thickness { return @finish(:limit) }
+  }
+}
+
 pub fn Coating.end_layer(edit self) {
   claim fails == (old @unfinished is none)
   claim @unfinished is none

@@ -1,10 +1,11 @@
 // Carries out a request on the State, and returns the reply. Nothing here waits.
 import ./coating { Coating }
 import ./controller { Controller }
-import ./protocol { Command, Query }
+import ./protocol { Command, Query, Report, TrialRequest }
 import ./recipes { RecipeName }
 import ./replies
 import ./state { BatchId, State }
+import ./trial { Trial }
 
 // If this fails, the caller has to discard its edits.
 pub fn run(edit state: State, command: Command) -> Text {
@@ -86,6 +87,25 @@ pub fn answer(state: State, query: Query) -> Text {
     :batches => replies.listing(state.batches.all().keys().map(id => "{id}"))
     :recipe(name) => replies.listing(replies.recipe(state.recipe(name)))
     :recipes => replies.listing(state.recipes.all().keys().map(name => "{name}"))
+  }
+}
+
+// Copies out all that a trial needs, so that the slow part can be done away from the State.
+pub fn set_up_trial(state: State, request: TrialRequest) -> Trial {
+  recipe = state.recipe(request.name)
+  lenses = match request.glass {
+    some(glass) => Coating(glass)
+    none => state.controller.lenses_for(recipe)
+  }
+
+  Trial { lenses, recipe }
+}
+
+pub fn answer_trial(trial: Trial, report: Report) -> Text {
+  lenses = trial.outcome() catch obstacle { return replies.obstacle(obstacle) }
+  match report {
+    :layers => replies.listing(replies.layers(lenses))
+    :curve => replies.listing(replies.curve(lenses))
   }
 }
 

@@ -12,6 +12,7 @@ fn send(edit state: State, line: Str) -> Text {
 fn respond(edit state: State, line: Str) -> Text {
   match protocol.parse(line) {
     :query(query) => answer(state, query)
+    :trial(request) => answer_trial(set_up_trial(state, request), request.report)
     :command(command) => run(edit state, command)
     :quit => "OK"
     :wait | :watch => {
@@ -465,6 +466,11 @@ test "a malformed line is told what's wrong with it" {
     ("OPEN gold thickness 100", "bad_material"),
     ("OPEN mgf2 550 rise 3 for 100", "bad_cutoff"),
     ("RECIPE a mgf2 550 min, mgf2 thickness -5", "bad_thickness"),
+    ("TRY", "arguments"),
+    ("TRY CURVE", "arguments"),
+    ("TRY STATUS a", "arguments"),
+    ("TRY CURVE a crown flint", "arguments"),
+    ("TRY CURVE a_b crown", "bad_name"),
     ("RECIPE a mgf2 550 fall -1", "bad_level"),
     ("RECIPE a mgf2 550 rise 100.0001", "bad_level"),
     ("RECIPE a mgf2 550 rise 1.00001", "bad_level"),
@@ -579,6 +585,101 @@ test "a thickness that no wavelength can hold is refused as flat, and a run stic
 
   send_all(edit state, ["ABORT", "HEAT mgf2", "WAIT", "OPEN mgf2 thickness 5", "WAIT"])
   expect meets_design(send(edit state, "LAYERS"), [5])
+}
+
+// ## Trying a recipe
+
+test "a design is tried on bare glass, whatever the chamber is doing" {
+  var state = State.new()
+  send_all(edit state, [ar4])
+  before = send(edit state, "STATUS")
+  (layers, curve) =
+    (send(edit state, "TRY LAYERS ar4 crown"), send(edit state, "try curve ar4 crown"))
+  expect meets_design(layers, ar4_design)
+  expect curve.lines().size == 42 and curve.starts_with("OK 41\n380 ")
+  expect 0.36 < mean_reflectance(curve) < 0.40
+  expect send(edit state, "TRY CURVE ar4 flint") != curve
+  expect send(edit state, "STATUS") == before and send(edit state, "BATCHES") == "OK 0"
+  expect send(edit state, "TRY LAYERS ar4") == "ERR empty"
+  expect send(edit state, "TRY CURVE nosuch crown") == "ERR missing"
+  expect send(edit state, "TRY CURVE ar4 ruby") == "ERR bad_glass"
+
+  send_all(edit state, ["LOAD {each("crown", "flint")}", "RUN ar4"])
+  while field(state, "material") != "sio2" { pass(edit state, 100) }
+  expect send(edit state, "TRY CURVE ar4") == "ERR running"
+  expect send(edit state, "TRY CURVE ar4 crown") == curve
+  expect send(edit state, "TRY LAYERS ar4 crown") == layers
+}
+
+test "with no glass, a trial builds on the lenses in the chamber" {
+  var state = ready_state()
+  send_all(edit state, ["OPEN mgf2 550 hand"])
+  pass(edit state, 500)
+  send_all(edit state, ["END", "RECIPE top zro2 thickness 5, sio2 550 min"])
+  there = send(edit state, "LAYERS")
+
+  ["OK 3", first, second, third] =
+    send(edit state, "TRY LAYERS top").lines()[..] else panic("there are three layers")
+  expect there == "OK 1\n{first}" and send(edit state, "LAYERS") == there
+  expect meets_design("OK 1\n{second}", [5])
+  expect third.starts_with("3 ") and third.ends_with(" signal sio2 550 min")
+
+  tried = mean_reflectance(send(edit state, "TRY CURVE top"))
+  send_all(edit state, ["RUN top", "WAIT"])
+  expect (state.coating(none).layers[1].thickness - 5).abs() <= 0.2
+  expect (mean_reflectance(send(edit state, "CURVE")) - tried).abs() < 0.05
+}
+
+test "with no glass, a trial is refused just as RUN would be" {
+  cases: List<(List<Text>, Text)> = [
+    (["DELETE RECIPE long", "RUN good"], "missing"),
+    (["COOL mgf2", "WAIT", "VENT", "WAIT", "UNLOAD"], "empty"),
+    (["OPEN mgf2 550 hand"], "unfinished"),
+    (["OPEN mgf2 550 hand", "END"], "too_many_layers"),
+    (["RUN good"], "running"),
+    (["RUN good", "CLOSE"], "paused"),
+    (["RUN bad", "WAIT"], "stuck"),
+  ]
+
+  (lines, reason) = each(cases)
+  var state = ready_state()
+  send_all(edit state, ["RECIPE good mgf2 550 hand", "RECIPE bad mgf2 550 rise 50"])
+  send_all(edit state, ["RECIPE long {"mgf2 550 min, ".repeat(99)}mgf2 550 min"])
+  for line in lines { send_all(edit state, [line]) }
+  for line in ["TRY LAYERS long", "TRY CURVE long", "RUN long"] {
+    expect send(edit state, line) == "ERR {reason}"
+  }
+}
+
+test "a trial stops at the first step that would stick or that's ended by hand" {
+  cases: List<(Text, Text, Text)> = [
+    (List.filled(20, "tio2 550 max, sio2 550 min").join(","), "crown", "flat step 20"),
+    ("sio2 thickness 100", "silica", "flat step 1"),
+    ("mgf2 550 min, sio2 550 rise 20", "crown", "unreachable step 2"),
+    ("mgf2 550 min, sio2 550 rise 20, sio2 550 hand", "crown", "unreachable step 2"),
+    ("mgf2 550 min, sio2 550 hand, sio2 550 rise 20", "crown", "hand step 2"),
+  ]
+
+  (steps, glass, obstacle) = each(cases)
+  var state = State.new()
+  send_all(edit state, ["RECIPE a {steps}"])
+  for report in ["LAYERS", "CURVE"] {
+    reply = send(edit state, "TRY {report} a {glass}")
+    expect reply.starts_with("ERR {obstacle} ") and reply.lines().size == 1
+  }
+}
+
+test "a trial numbers the recipe's steps, and not the layers on the lenses" {
+  var state = ready_state()
+  send_all(edit state, ["OPEN mgf2 550 min", "WAIT", "RECIPE a sio2 550 rise 20"])
+  expect send(edit state, "TRY LAYERS a").starts_with("ERR unreachable step 1 ")
+}
+
+test "a trial shows that a turn under 0.01% away is skipped" {
+  var state = State.new()
+  send_all(edit state, ["RECIPE a mgf2 550 min, mgf2 560 min"])
+  listed = send(edit state, "TRY LAYERS a crown").lines()[1..].map(line => line.words().get(1))
+  expect listed.map(word => word?.to_float()?.round()) == [100.0, 205.0]
 }
 
 // ## An engineer who does things at random

@@ -263,11 +263,17 @@ pub fn Controller.start(edit self, name: RecipeName, take recipe: Recipe) {
     @is_running() and @run?.layers_before == @chamber.coating?.layers.size
   }
 
+  layers_before = @lenses_for(recipe).layers.size
+  @run = Run { name, recipe, layers_before }
+}
+
+// The lenses that a run of this recipe would start from. It fails if one couldn't start.
+pub fn Controller.lenses_for(self, recipe: Recipe) -> Coating {
   @check_no_run()
   coating = @chamber.loaded()
   if coating.unfinished is not none { fail Refusal.unfinished }
   if coating.layers.size + recipe.steps.size > max_layers { fail Refusal.too_many_layers }
-  @run = Run { name, recipe, layers_before: coating.layers.size }
+  coating
 }
 
 // Drops the rest of the recipe. An unfinished layer is left for the engineer.

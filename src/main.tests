@@ -162,7 +162,15 @@ test "WATCH goes on showing changes to a client that has closed its sending side
 
 test "a client gets the same replies whether or not it closes its sending side" {
   work = each("LOAD crown", "PUMP", "PUMP\nWAIT\nHEAT zro2", "PUMP\nWAIT\nVENT")
-  ending = each("STATUS", "HELLO", "WAIT", "WATCH", "WAIT\nCURVE", "WATCH\nWATCH")
+  ending = each(
+    "STATUS",
+    "RECIPE a mgf2 550 min\nTRY CURVE a crown\nRECIPES",
+    "HELLO",
+    "WAIT",
+    "WATCH",
+    "WAIT\nCURVE",
+    "WATCH\nWATCH",
+  )
   requests = "{work}\n{ending}"
 
   var kept_open = "", half_closed = ""
@@ -481,6 +489,25 @@ test "a deleted batch's number isn't used again after a power failure" {
 fn race(requests: [Str]) -> List<Text> {
   tasks.map_index(requests.size, at => {
     send("client-{at}", requests[at]).words().list().first_items(2).join(" ")
+  })
+}
+
+test "trials that race with a run are answered from before it or refused, and save nothing" {
+  with_server(() => {
+    send_all(["RECIPE two mgf2 thickness 50, tio2 550 max", "LOAD crown"])
+    before = send("engineer", "STATUS\nLAYERS\nRECIPES\nBATCHES")
+
+    // Anything that had to be saved would now be refused.
+    set_disk_fault(:full, optional: true)
+    expect race(["TRY LAYERS two", "TRY CURVE two", "TRY LAYERS two flint"])
+      == ["OK 2", "OK 41", "OK 2"]
+    expect send("engineer", "STATUS\nLAYERS\nRECIPES\nBATCHES") == before
+    set_disk_fault(:ok)
+
+    outcome = simulate(only: [], () => race(["RUN two", "TRY LAYERS two", "TRY CURVE two crown"]))
+    expect outcome == ["OK", "OK 2", "OK 41"] or outcome == ["OK", "ERR running", "OK 41"]
+    send_all(["WAIT"])
+    expect layers("engineer").size == 2
   })
 }
 

@@ -6,7 +6,7 @@ import ./refusal { Refusal }
 import ./state { BatchId }
 import ./units { Nanometers, Percent, Reflectance, Wavelength }
 
-pub type Request = query(Query) | command(Command) | wait | watch | quit
+pub type Request = query(Query) | trial(TrialRequest) | command(Command) | wait | watch | quit
 
 pub type Query =
   | status
@@ -15,6 +15,10 @@ pub type Query =
   | batches
   | recipe(name: RecipeName)
   | recipes
+
+// With no glass, the recipe is tried on the lenses in the chamber.
+pub data TrialRequest { report: Report, name: RecipeName, glass: Glass? }
+pub type Report = layers | curve
 
 pub type Command =
   | operate(Control)
@@ -38,7 +42,7 @@ pub fn parse(line: [u8]) -> Request {
     ["vent"] => by_hand(:set_valve(:venting))
     ["heat", material] => by_hand(:heat(parse_material(material)))
     ["cool", material] => by_hand(:cool(parse_material(material)))
-    ["load", glass] => by_hand(:load(Glass.from_name(glass) else fail Refusal.bad_glass))
+    ["load", glass] => by_hand(:load(parse_glass(glass)))
     ["unload"] => :command(:unload)
     ["open", ..] => by_hand(:open(parse_instruction(words[1..])))
     ["close"] => by_hand(:close)
@@ -50,6 +54,8 @@ pub fn parse(line: [u8]) -> Request {
     ["layers", batch] => :query(:layers(parse_batch(batch)))
     ["curve"] => :query(:curve(none))
     ["curve", batch] => :query(:curve(parse_batch(batch)))
+    ["try", report, name] => :trial(parse_trial(report, name, none))
+    ["try", report, name, glass] => :trial(parse_trial(report, name, glass))
     ["batches"] => :query(:batches)
     ["recipes"] => :query(:recipes)
     ["recipe", name] => :query(:recipe(parse_name(name)))
@@ -66,12 +72,22 @@ fn by_hand(control: Control) -> Request { :command(:operate(control)) }
 fn is_command(word: Str) -> Bool {
   word is "status" | "wait" | "watch" | "quit" | "pump" | "seal" | "vent" | "heat" | "cool" | "load"
     | "unload" | "curve" | "batches" | "open" | "close" | "resume" | "end" | "run" | "abort"
-    | "layers" | "recipe" | "recipes" | "delete"
+    | "layers" | "recipe" | "recipes" | "delete" | "try"
 }
 
 fn parse_name(word: Str) -> RecipeName { RecipeName.of(word) else fail Refusal.bad_name }
 
 fn parse_batch(word: Str) -> BatchId { BatchId(word.parse_digits(10) else fail Refusal.bad_batch) }
+
+fn parse_glass(word: Str) -> Glass { Glass.from_name(word) else fail Refusal.bad_glass }
+
+fn parse_trial(report: Str, name: Str, glass: Str?) -> TrialRequest {
+  TrialRequest {
+    report: Report.from_name(report) else fail Refusal.arguments,
+    name: parse_name(name),
+    glass: if glass is some(word) { parse_glass(word) } else { none },
+  }
+}
 
 fn parse_recipe(words: [Str]) -> Recipe {
   text = words.join(" ")

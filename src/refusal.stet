@@ -29,4 +29,5 @@ pub table Refusal | explanation: Str {
   full            | "there's no room for another record, so DELETE one"
   stuck           | "a recipe is stuck at a step that can't be cut off, so ABORT it"
   bad_thickness   | "a thickness is from 5 to 1000 nm, with at most three decimal places"
+  hand            | "a layer that's ended by hand can't be foreseen"
 }

@@ -4,10 +4,15 @@ import ./controller { Controller, Run }
 import ./materials { Material }
 import ./recipes { Instruction, Recipe, Step }
 import ./refusal { Refusal }
+import ./trial { Obstacle }
 import ./units { Wavelength }
 import ./vessel { Vessel }
 
 pub fn refused(reason: Refusal) -> Text { "ERR {reason.name} {reason.explanation}" }
+
+pub fn obstacle(found: Obstacle) -> Text {
+  "ERR {found.reason.name} step {found.step_number} {found.reason.explanation}"
+}
 
 pub fn listing(lines: [Text], after_count: Str = "") -> Text {
   var reply = "OK {lines.size}{after_count}"

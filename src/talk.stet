@@ -1,12 +1,13 @@
 // Handles one connection. A command gets its reply only once it's safely on disk, and a query sees
 // only what's on disk.
+import cores
 import error
 import net
 import server/listener
 import server/rules
 import server/saved_state
 import ./commands
-import ./protocol
+import ./protocol { TrialRequest }
 import ./refusal { Refusal }
 import ./replies
 import ./state { database }
@@ -52,12 +53,21 @@ fn respond(edit connection: listener.Connection, line: [u8]) -> Text? {
 
   match protocol.parse(line) {
     :query(query) => commands.answer(database.state(), query)
+    :trial(request) => try_recipe(edit connection, request)
     :command(command) =>
       database.change(rules.no_caller(), (state, _) => commands.run(edit state, command))
     :wait => wait_until_settled(edit connection)
     :watch => watch(edit connection)
     :quit => none
   }
+}
+
+// The trial is worked out on another thread, so that the clock and the other clients carry on.
+fn try_recipe(edit connection: listener.Connection, request: TrialRequest) -> Text {
+  trial = commands.set_up_trial(database.state(), request)
+  connection.flush()
+  cores.compute(() => commands.answer_trial(trial, request.report))
+    else fail listener.EndReason.draining
 }
 
 // Returns the status. A client that has only closed its sending side still gets it.

@@ -1,0 +1,24 @@
+// Works out what a recipe would lay, with every material at exactly its usual rate. It works on its
+// own copy of the lenses, and never sees the chamber.
+import ./coating { Coating }
+import ./recipes { Recipe }
+import ./refusal { Refusal }
+
+pub data Trial { lenses: Coating, recipe: Recipe }
+
+// The first step that a trial can't get past. Steps are numbered from 1.
+pub data Obstacle { step_number: Int, reason: Refusal }
+
+pub fn Trial.outcome(self) -> Coating {
+  var lenses = copy @lenses
+  for at, instruction in @recipe.steps {
+    if instruction is :by_signal(step) and step.cutoff is :hand {
+      fail Obstacle { step_number: at + 1, reason: :hand }
+    }
+
+    lenses.begin_layer(instruction) catch reason { fail Obstacle { step_number: at + 1, reason } }
+    lenses.grow_to_end()
+  }
+
+  lenses
+}
