@@ -161,7 +161,7 @@ fn Coating.take_reading(edit self) {
 }
 
 // Does what `grow` would at exactly the usual rate, until the layer ends. This is for trials, which
-// can't afford to work the whole stack out again for each reading.
+// can't afford to take every reading.
 pub fn Coating.grow_to_end(edit self) {
   require @unfinished is not none
 
@@ -173,14 +173,28 @@ pub fn Coating.grow_to_end(edit self) {
   beneath = Coating { ..self, unfinished: none }.stack()
   edit top = @unfinished else panic("a layer has begun")
   trace = beneath.trace(top.step.material, top.step.wavelength)
-  gain = top.step.material.usual_gain()
+  (gain, turning_points) = (top.step.material.usual_gain(), trace.turning_points(max_thickness))
+
+  // While the signal moves one way, a reading that shows nothing means that those before it would
+  // have shown nothing either. So this takes many ticks at once, and fewer as an event gets near.
+  var ticks = 1
   loop {
-    top.thickness = min(top.thickness + gain, max_thickness)
-    signal = trace.at(top.thickness)
+    thickness = min(top.thickness + ticks * gain, max_thickness)
+    signal = trace.at(thickness)
     is_due = top.monitor.is_due(top.step, signal)
+    is_eventful = is_due
+      or top.monitor.turn_at(signal) is not none
+      or turning_points.any(point => top.thickness <= point <= thickness)
+    if ticks > 1 and is_eventful {
+      ticks /= 2
+      continue
+    }
+
+    top.thickness = thickness
     top.monitor.record(signal)
     if is_due { return @finish(:signal) }
-    if top.thickness == max_thickness { return @finish(:limit) }
+    if thickness == max_thickness { return @finish(:limit) }
+    ticks *= 2
   }
 }
 

@@ -1,5 +1,5 @@
 import ./materials { Material }
-import ./recipes { Cutoff }
+import ./recipes { Cutoff, Target, Turns }
 import ./units { Wavelength }
 
 fn deposit(edit coating: Coating, material: Material, light: Wavelength, cutoff: Cutoff) -> Layer {
@@ -67,6 +67,15 @@ test "a coating takes 100 layers, one at a time" {
 
 type Base = List<(Material, Thickness)> where it.size <= 6
 
+fn layers_of(base: Base) -> List<Layer> {
+  base.map(((beneath, thickness)) => Layer {
+    step: Step { material: beneath, wavelength: 550, cutoff: :hand },
+    thickness,
+    signal: 0,
+    ending: :hand,
+  })
+}
+
 // Levels are taken from the very edges of what's accepted, where a reading could step over one.
 test "on any stack, an accepted cutoff comes within one cycle of the signal" (
   glass: Glass,
@@ -74,13 +83,7 @@ test "on any stack, an accepted cutoff comes within one cycle of the signal" (
   material: Material,
   light: Wavelength,
 ) {
-  layers = base.map(((beneath, thickness)) => Layer {
-    step: Step { material: beneath, wavelength: 550, cutoff: :hand },
-    thickness,
-    signal: 0,
-    ending: :hand,
-  })
-
+  layers = layers_of(base)
   swing = Coating { glass, layers }.stack().swing(material, light)
 
   // The fastest that this material can grow, which leaves the widest gaps between readings.
@@ -110,4 +113,43 @@ test "on any stack, an accepted cutoff comes within one cycle of the signal" (
       :hand => panic("it isn't one of the cutoffs")
     }
   }
+}
+
+fn ends_as_if_grown(base: Coating, instruction: Instruction) -> Bool {
+  var quick = copy base
+  quick.begin_layer(instruction) catch _ { return true }
+  var slow = copy quick
+  quick.grow_to_end()
+  while slow.unfinished is not none { slow.grow(instruction.material().usual_gain()) }
+  quick == slow
+}
+
+test "on any stack, growing a layer to its end at once is the same as taking every reading" (
+  glass: Glass,
+  base: Base,
+  material: Material,
+  wavelength: Wavelength,
+  after: Turns,
+) {
+  coating = Coating { glass, layers: layers_of(base) }
+  swing = coating.stack().swing(material, wavelength)
+  var cutoffs: List<Cutoff> = [:max, :min]
+  for edge in [swing.low + 0.01, swing.high - 0.01] {
+    if Reflectance.of(edge) is some(level) { cutoffs.extend([:rise(level), :fall(level)]) }
+  }
+
+  for cutoff in cutoffs {
+    expect ends_as_if_grown(coating, :by_signal(Step { material, wavelength, cutoff, after }))
+  }
+}
+
+test "that's also so on a faint signal, and for a layer that runs to the limit" {
+  sliver: Thickness = each(0.02, 0.05, 0.1, 0.3)
+  coating = Coating { glass: :silica, layers: layers_of([(:mgf2, sliver)]) }
+  expect ends_as_if_grown(coating, :by_thickness(:sio2, each<Target>(5, 150, 400, 1_000)))
+  expect ends_as_if_grown(coating, :by_signal(Step {
+    material: :mgf2,
+    wavelength: 550,
+    cutoff: :hand,
+  }))
 }

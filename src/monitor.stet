@@ -79,7 +79,7 @@ pub fn Monitor.record(edit self, signal: Reflectance) {
 }
 
 // The turning point that the next reading shows, if it's the first to show it.
-fn Monitor.turn_at(self, signal: Reflectance) -> Turn? {
+pub fn Monitor.turn_at(self, signal: Reflectance) -> Turn? {
   turn: Turn = if signal < @latest and @latest - @lowest >= min_approach {
     :peak
   } else if signal > @latest and @highest - @latest >= min_approach {

@@ -111,8 +111,30 @@ def curve_covers_every_material_and_an_unfinished_layer(glass):
     check_curve(engineer.rows("UNLOAD"), glass, layers)
 
 
+def longest_trials_hold_nobody_up():
+    engineer = Client()
+    longest = {"turns": ["al2o3 780 max after 20"] * 100, "thick": ["tio2 thickness 1000", "zro2 thickness 1000"] * 50}
+    engineer.do(*(f"RECIPE {name} {','.join(steps)}" for name, steps in longest.items()), "PUMP")
+
+    began, triers = time.monotonic(), [Client() for _ in range(8)]
+    for trier, name in zip(triers, list(longest) * 4):
+        trier.socket.sendall(f"TRY LAYERS {name} crown\n".encode())
+
+    engineer.do("STATUS", "SEAL")
+    assert time.monotonic() - began < 1
+    assert [trier.read() for trier in triers] == ["OK 100"] * 8
+    assert time.monotonic() - began < 5
+
+    for name in longest:
+        layers = engineer.rows(f"TRY LAYERS {name} crown")
+        check_curve(engineer.rows(f"TRY CURVE {name} crown"), "crown", layers)
+
+    assert all(abs(float(layer[1]) - 1000) <= 0.2 for layer in layers)
+    engineer.do(*(f"DELETE RECIPE {name}" for name in longest), "VENT", "WAIT")
+
+
 def tables_fill_up():
-    steps = ", ".join(["al2o3 780 rise 100.0000"] * 100)
+    steps = ", ".join(["al2o3 780 rise 100.0000 after 20"] * 100)
     save = lambda names: Client().do(*(f"RECIPE {name:032} {steps}" for name in names))
     savers = [threading.Thread(target=save, args=[range(first, 999, 20)]) for first in range(20)]
     for saver in savers:
@@ -152,6 +174,7 @@ try:
     longest_recipe_survives_a_kill()
     for glass in GLASSES:
         curve_covers_every_material_and_an_unfinished_layer(glass)
+    longest_trials_hold_nobody_up()
     tables_fill_up()
     server.terminate()
     assert server.wait(10) == 0, "the server didn't stop cleanly"
