@@ -596,6 +596,7 @@ test "a design is tried on bare glass, whatever the chamber is doing" {
   (layers, curve) =
     (send(edit state, "TRY LAYERS ar4 crown"), send(edit state, "try curve ar4 crown"))
   expect meets_design(layers, ar4_design)
+  expect layers.contains(" signal tio2 380 rise 15.2533 for 12.500\n")
   expect curve.lines().size == 42 and curve.starts_with("OK 41\n380 ")
   expect 0.36 < mean_reflectance(curve) < 0.40
   expect send(edit state, "TRY CURVE ar4 flint") != curve

@@ -44,11 +44,8 @@ pub fn pick(beneath: Stack, material: Material, target: Target) -> Step? {
 
 // The signal has to differ between the goal's two thicknesses.
 fn level_for(goal: Goal, trace: Trace) -> Cutoff {
-  // On average, a level is seen half a tick after it's passed.
-  aim = trace.at(goal.target - goal.material.usual_gain().div(2, :floor))
-
   // A faint signal gives the same reading for some way, and the level mustn't be one that's early.
-  early = trace.at(goal.too_early())
+  (early, aim) = (trace.at(goal.too_early()), trace.at(goal.target))
   if early < trace.at(goal.deadline()) {
     :rise(max(aim, early + resolution))
   } else {
