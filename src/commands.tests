@@ -694,10 +694,12 @@ type Action =
   | heat(Used)
   | cool(Used)
   | open(Used)
+  | open_by_thickness(Used)
   | close
   | resume
   | end
   | run
+  | run_design
   | abort
   | pass(u8)
 
@@ -709,7 +711,9 @@ fn line_for(action: Action) -> Text? {
     :heat(used) => "HEAT {used.name}"
     :cool(used) => "COOL {used.name}"
     :open(used) => "OPEN {used.name} 400 {if used is :mgf2 { "min" } else { "max" }}"
+    :open_by_thickness(used) => "OPEN {used.name} thickness 60"
     :run => "RUN pair"
+    :run_design => "RUN design"
     :pass(_) => none
     :pump | :seal | :vent | :close | :resume | :end | :abort => "{action}".trim_prefix(":")
   }
@@ -742,6 +746,7 @@ test "whatever the engineer does, the record is what was deposited and the lense
 ) {
   var state = ready_state(), deposits = List<Deposit>()
   send_all(edit state, ["RECIPE pair tio2 400 max, mgf2 400 min", "HEAT tio2", "WAIT"])
+  send_all(edit state, ["RECIPE design mgf2 thickness 150, mgf2 380 max after 1, tio2 thickness 5"])
   for action in actions {
     if line_for(action) is some(line) { expect send(edit state, line) != "ERR unknown" }
     note_new_layer(state, edit deposits)
@@ -759,5 +764,9 @@ test "whatever the engineer does, the record is what was deposited and the lense
     // No rate is reported for the tick in which the signal closes the shutter.
     unseen = layer.thickness.units - deposits[at].picometers
     expect if layer.ending is :signal { 0 < unseen <= 100 } else { unseen == 0 }
+    if layer.step.target is some(target) {
+      expect layer.thickness <= target + 0.2
+      expect layer.ending is :hand or layer.thickness >= target - 0.2
+    }
   }
 }
