@@ -81,6 +81,10 @@ pub fn Coating.begin_layer(edit self, instruction: Instruction) {
     @unfinished?.step == picker.pick((old self).stack(), material, target)
   }
 
+  claim if fails Refusal.flat and instruction is :by_thickness(material, target) {
+    picker.pick((old self).stack(), material, target) is none
+  }
+
   // The monitor starts afresh, from the reflection of the layers beneath.
   claim if succeeds { @has_just_begun() }
   claim if succeeds {
@@ -179,6 +183,8 @@ pub fn Coating.grow_to_end(edit self) {
   // have shown nothing either. So this takes many ticks at once, and fewer as an event gets near.
   var ticks = 1
   loop {
+    invariant ticks >= 1 and old @unfinished is some(was) and top.thickness >= was.thickness
+
     thickness = min(top.thickness + ticks * gain, max_thickness)
     signal = trace.at(thickness)
     is_due = top.monitor.is_due(top.step, signal)

@@ -92,6 +92,20 @@ pub fn answer(state: State, query: Query) -> Text {
 
 // Copies out all that a trial needs, so that the slow part can be done away from the State.
 pub fn set_up_trial(state: State, request: TrialRequest) -> Trial {
+  // **Trials.** One with a glass needs only the recipe, and starts from that bare glass.
+  claim if request.glass is some(glass) {
+    succeeds == (state.recipes.row(request.name) is not none)
+      and (fails or result.lenses == Coating(glass))
+  }
+
+  // One without is refused just when RUN would be, and starts from the lenses in the chamber.
+  claim if request.glass is none {
+    succeeds == (controller_after(state, :run(request.name)) is not none)
+      and (fails or state.controller.chamber.coating == result.lenses)
+  }
+
+  claim if succeeds { state.recipes.row(request.name) == result.recipe }
+
   recipe = state.recipe(request.name)
   lenses = match request.glass {
     some(glass) => Coating(glass)

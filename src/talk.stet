@@ -64,6 +64,9 @@ fn respond(edit connection: listener.Connection, line: [u8]) -> Text? {
 
 // The trial is worked out on another thread, so that the clock and the other clients carry on.
 fn try_recipe(edit connection: listener.Connection, request: TrialRequest) -> Text {
+  // **Trials.** Nothing is changed or saved.
+  claim never uses saved_state.Database.change
+
   trial = commands.set_up_trial(database.state(), request)
   connection.flush()
   cores.compute(() => commands.answer_trial(trial, request.report))

@@ -10,6 +10,18 @@ pub data Trial { lenses: Coating, recipe: Recipe }
 pub data Obstacle { step_number: Int, reason: Refusal }
 
 pub fn Trial.outcome(self) -> Coating {
+  // **Trials.** What's on the lenses stays as it is, and each step lays one layer, in order.
+  claim if succeeds {
+    before = @lenses.layers.size
+    result.glass == @lenses.glass
+      and result.unfinished is none
+      and result.layers.size == before + @recipe.steps.size
+      and result.layers[..before] == @lenses.layers[..]
+      and every at, instruction in @recipe.steps {
+        result.layers[before + at].step.carries_out(instruction)
+      }
+  }
+
   var lenses = copy @lenses
   for at, instruction in @recipe.steps {
     if instruction is :by_signal(step) and step.cutoff is :hand {
