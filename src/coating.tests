@@ -1,4 +1,5 @@
 import ./materials { Material }
+import ./optics { Swing }
 import ./recipes { Cutoff, Target, Turns }
 import ./units { Wavelength }
 
@@ -77,6 +78,15 @@ fn layers_of(base: Base) -> List<Layer> {
 }
 
 // Levels are taken from the very edges of what's accepted, where a reading could step over one.
+fn edge_cutoffs(swing: Swing) -> List<Cutoff> {
+  var cutoffs: List<Cutoff> = [:max, :min]
+  for edge in [swing.low + 0.01, swing.high - 0.01] {
+    if Reflectance.of(edge) is some(level) { cutoffs.extend([:rise(level), :fall(level)]) }
+  }
+
+  cutoffs
+}
+
 test "on any stack, an accepted cutoff comes within one cycle of the signal" (
   glass: Glass,
   base: Base,
@@ -89,12 +99,7 @@ test "on any stack, an accepted cutoff comes within one cycle of the signal" (
   // The fastest that this material can grow, which leaves the widest gaps between readings.
   gain: Gain = Nanometers.units(material.rate.units * 5 / 4 / 10)
 
-  var cutoffs: List<Cutoff> = [:max, :min]
-  for edge in [swing.low + 0.01, swing.high - 0.01] {
-    if Reflectance.of(edge) is some(level) { cutoffs.extend([:rise(level), :fall(level)]) }
-  }
-
-  for cutoff in cutoffs {
+  for cutoff in edge_cutoffs(swing) {
     var coating = Coating { glass, layers }
     coating.begin_layer(:by_signal(Step { material, wavelength: light, cutoff })) catch _ {
       continue
@@ -133,12 +138,7 @@ test "on any stack, growing a layer to its end at once is the same as taking eve
 ) {
   coating = Coating { glass, layers: layers_of(base) }
   swing = coating.stack().swing(material, wavelength)
-  var cutoffs: List<Cutoff> = [:max, :min]
-  for edge in [swing.low + 0.01, swing.high - 0.01] {
-    if Reflectance.of(edge) is some(level) { cutoffs.extend([:rise(level), :fall(level)]) }
-  }
-
-  for cutoff in cutoffs {
+  for cutoff in edge_cutoffs(swing) {
     expect ends_as_if_grown(coating, :by_signal(Step { material, wavelength, cutoff, after }))
   }
 }
@@ -152,4 +152,27 @@ test "that's also so on a faint signal, and for a layer that runs to the limit" 
     wavelength: 550,
     cutoff: :hand,
   }))
+}
+
+test "on any stack, an accepted cutoff with `after` comes within a cycle of that many turns" (
+  glass: Glass,
+  base: Base,
+  material: Material,
+  wavelength: Wavelength,
+  after: Turns,
+) {
+  beneath = Coating { glass, layers: layers_of(base) }
+  for cutoff in edge_cutoffs(beneath.stack().swing(material, wavelength)) {
+    var coating = copy beneath
+    coating.begin_layer(:by_signal(Step { material, wavelength, cutoff, after })) catch _ {
+      continue
+    }
+
+    coating.grow_to_end()
+
+    // The first turn may come at once, or be too slight to count.
+    layer = coating.layers[base.size]
+    quarters = F64(layer.thickness) / quarter_wave(material, wavelength)
+    expect layer.ending is :signal and F64(after - 1) < quarters < F64(after) + 3.0
+  }
 }
