@@ -727,7 +727,10 @@ data Deposit { material: Text, picometers: Int = 0 }
 fn pass_and_measure(edit state: State, edit deposits: List<Deposit>) {
   was_open = state.controller.chamber.shutter is :open
   pass(edit state, 1)
-  if was_open and state.controller.chamber.gain() is some(gain) {
+
+  // If the layer has just ended, any rate is that of the next one, which has gained nothing yet.
+  is_same_layer = state.controller.chamber.coating?.layers.size == deposits.size - 1
+  if was_open and is_same_layer and state.controller.chamber.gain() is some(gain) {
     deposits[deposits.size - 1].picometers += gain.units
   }
 
@@ -744,6 +747,14 @@ fn note_new_layer(state: State, edit deposits: List<Deposit>) {
 test "whatever the engineer does, the record is what was deposited and the lenses can come out" (
   actions: Actions,
 ) {
+  check_record_after(actions)
+}
+
+test "that's also so when a run begins a layer in the tick that ends the one beneath" {
+  check_record_after([:run_design, :pass(255)])
+}
+
+fn check_record_after(actions: [Action]) {
   var state = ready_state(), deposits = List<Deposit>()
   send_all(edit state, ["RECIPE pair tio2 400 max, mgf2 400 min", "HEAT tio2", "WAIT"])
   send_all(edit state, ["RECIPE design mgf2 thickness 150, mgf2 380 max after 1, tio2 thickness 5"])
