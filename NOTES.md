@@ -1,7 +1,7 @@
 # Notes
 
 ## Open questions
-- **May the server pick a cutoff that `OPEN` would refuse from me?** It was decided here that it may, since a thickness is to be refused "only if no wavelength can hold it to 0.2 nm". On a very faint signal, the picked level can be under 0.01% inside the swing. The layer is still held to 0.2 nm, because the test glass is read without noise, but the same step typed by hand is `unreachable`.
+- **What should `SWAP` do while a layer is unfinished?** The ticket doesn't say. That layer's cutoff, its pick and its count of turns belong to the glass that it began on, so taking that glass away would break rules 5 and 8. It was decided here that the swap is accepted, and that the fresh glass stays covered until the next layer begins. The unfinished layer is watched to its end on the old glass, so `STATUS` meanwhile has the fresh glass's `test=` and the old one's `signal=`. The other choice is to refuse the swap as `unfinished`.
 
 ## Rules that must always hold
 1. A shutter is open only under good vacuum.
@@ -13,30 +13,34 @@
 7. The curve that I get is the reflection of the layers that were really deposited.
 8. A layer that I asked for by thickness comes out within 0.2 nm of it, whatever lies beneath and however it's interrupted, unless I `END` it myself.
 9. Trying a recipe changes nothing in the chamber or in the records.
+10. A layer that begins after a swap is watched on the fresh test glass, with only the layers that were begun on that glass.
+11. If I never swap, every answer is as it was before there was `SWAP`.
 
-The first seven hold for steps with `after` and steps by thickness too.
+The first seven hold for steps with `after` and steps by thickness too, and a swap breaks none of them.
 
 ## Other rules
 - Good vacuum is 0.005 Pa or less. A source is hot while its heater is on, and until it has cooled to 100 °C.
 - The chamber's time stands still while the server is down, and a layer or a recipe then goes on by itself from where it was.
 - Anyone who can connect may drive the chamber, and all clients share the one chamber. So the server listens only on the loopback address.
 - Light meets the glass head-on, nothing absorbs it, and the curve is for one coated face.
-- The test glass gets exactly the lenses' layers. It's read without noise, to 0.0001%, every tenth of a second of chamber time.
+- A test glass gets exactly the lenses' layers that were begun on it. It's read without noise, to 0.0001%, every tenth of a second of chamber time.
 - The rate stays within a quarter of the material's usual one, and differs from run to run.
 - A turning point shows only once the signal has turned back, so such a layer ends slightly past it.
 - A turn that's within 0.01% of where the signal started doesn't count, for `max`, `min` or `after`, because it looks like the overshoot of the layer beneath. The layer goes on to the next one, with no warning. So on crown glass, `mgf2 550 min, mgf2 560 min` lays 205 nm in its second step, though a trough comes after 2 nm. `TRY` shows that.
 - A cutoff with `after N` applies from the reading that follows the one at which the layer's Nth turn shows. Peaks and troughs count alike, each once, and the count survives any interruption.
 - A `max` or `min` is refused as `flat` if the signal would swing by under 0.05%. A `rise` or `fall` is refused as `unreachable` unless its level is at least 0.01% inside the swing. An `after` makes no difference to either.
-- A step by thickness gets its wavelength and cutoff when its layer begins, from the layers that are really beneath it, and they never change. The pick is a `rise` or a `fall`, at the wavelength whose signal is steepest at that thickness, among those that hold it to 0.2 nm at any rate. If there's none, the step is refused as `flat`.
+- A step by thickness gets its wavelength and cutoff when its layer begins, from the test glass and the layers that are really on it, and they never change. The pick is a `rise` or a `fall`, at the wavelength whose signal is steepest at that thickness, among those that hold it to 0.2 nm at any rate. If there's none, the step is refused as `flat`.
+- The server may pick a level that I couldn't type myself. On a very faint signal, it can be under 0.01% inside the swing, which is `unreachable` by hand. The layer is still held to 0.2 nm.
 - Anything after `thickness` but one number from 5 to 1000 is `bad_thickness`, so such a step takes no `after`.
-- `RUN` doesn't try a recipe first, so a run finds that a step is refused only when it gets there, with the earlier layers already on the lenses. It then turns the sources off, and shows `run=stuck:` and the reason until it's aborted. `RESUME` is refused for that same reason, and `OPEN`, `RUN` and `UNLOAD` as `stuck`.
+- `RUN` doesn't try a recipe first, so a run finds that a step is refused only when it gets there, with the earlier layers already on the lenses. It then turns the sources off, and shows `run=stuck:` and the reason until it's aborted or the test glass is swapped. Until then, `RESUME` is refused for that same reason, and `OPEN`, `RUN` and `UNLOAD` as `stuck`.
+- A test glass that's swapped out before any layer was begun on it leaves no trace in `LAYERS`.
 - A source can be turned on only at 1 Pa or less, with the vent shut. Its shutter opens only at its working temperature, and turning it off closes the shutter.
 - Only one shutter is open at a time. One that closed because the vacuum was lost shows as `tripped`, and stays closed until `RESUME`.
 - While a recipe runs, `CLOSE` and `ABORT` are the only controls that work. While it's paused, all do but `OPEN`, `RUN` and `UNLOAD`, and `END` counts as finishing its step.
 - So a recipe's `hand` step takes `CLOSE`, `END` and `RESUME`. Left alone, that layer grows to 5,000 nm, and the run goes on.
 - `ABORT` closes the shutter, and leaves the pump, the sources and an unfinished layer as they are.
 - Saving a recipe replaces any of that name. A run keeps the one that it started with, and adds to any layers that are already there.
-- A trial is the run that the chamber would make at exactly the usual rates, from the recipe and the lenses as they were when it was asked for. A real run's rate wanders, so its layers and its picks differ a little, and a step that's on the edge of being refused can go either way.
+- A trial is the run that the chamber would make at exactly the usual rates, from the recipe, the lenses and the test glass as they were when it was asked for. A real run's rate wanders, so its layers and its picks differ a little, and a step that's on the edge of being refused can go either way.
 - Any trial answers within five seconds, and holds up neither the chamber nor other clients.
 - Lenses can't be unloaded with a layer unfinished.
 - The chamber's time also stands still while its disk is failing. A save that takes over a tenth of a second slows it down, and the lost time is never made up.
