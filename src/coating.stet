@@ -1,5 +1,5 @@
-// What has been deposited on one batch of lenses. The test glass is of the same glass, and gets the
-// same layers.
+// What has been deposited on one batch of lenses, and on which test glass. The first test glass is
+// of the lenses' own glass, and each one gets the layers that are begun on it.
 import server/store
 import ./materials { Gain, Glass }
 import ./monitor { Monitor }
@@ -12,15 +12,27 @@ import ./units { Nanometers, Reflectance, Thickness, max_thickness }
 // What ended a layer: its signal, the engineer, or the limit on its thickness.
 pub type Ending = signal | hand | limit
 
-pub data Layer { step: Step, thickness: Thickness, signal: Reflectance, ending: Ending }
+pub data Layer {
+  step: Step,
+  thickness: Thickness,
+  signal: Reflectance,
+  ending: Ending,
+  fresh_glass: Glass? = none,  // The test glass, if this is the first layer on it since a swap.
+}
 
 // A layer that's growing, or has been interrupted.
-pub data Unfinished { step: Step, thickness: Thickness, monitor: Monitor }
+pub data Unfinished {
+  step: Step,
+  thickness: Thickness,
+  monitor: Monitor,
+  fresh_glass: Glass? = none,
+}
 
 pub type Coating {
   pub readonly glass: Glass,
   pub readonly layers: List<Layer> = [],  // The first is on the glass.
   pub readonly unfinished: Unfinished? = none,
+  pub readonly next_glass: Glass? = none,  // A fresh test glass on which no layer has been begun.
 }
   claim @layers.size + (if @unfinished is none { 0 } else { 1 }) <= max_layers
 
@@ -39,13 +51,18 @@ pub fn Coating.builds_on(self, earlier: Coating) -> Bool {
 
   top = earlier.unfinished else return true
   if @layers.get(count) is some(layer) {
-    return layer.step == top.step and layer.thickness >= top.thickness
+    return layer.step == top.step
+      and layer.fresh_glass == top.fresh_glass
+      and layer.thickness >= top.thickness
   }
 
-  @unfinished is some(layer) and layer.step == top.step and layer.thickness >= top.thickness
+  @unfinished is some(layer)
+    and layer.step == top.step
+    and layer.fresh_glass == top.fresh_glass
+    and layer.thickness >= top.thickness
 }
 
-// Everything that's on the glass, including an unfinished layer.
+// Everything that's on the lenses, including an unfinished layer.
 pub fn Coating.stack(self) -> Stack {
   claim result.glass == @glass
   claim result.films.size == @layers.size + (if @unfinished is none { 0 } else { 1 })
@@ -57,14 +74,40 @@ pub fn Coating.stack(self) -> Stack {
     result.films[@layers.size] == Film { material: top.step.material, thickness: top.thickness }
   }
 
-  var films =
-    @layers.map(layer => Film { material: layer.step.material, thickness: layer.thickness })
+  var films = films_of(@layers)
   if @unfinished is some(top) {
     films.push(Film { material: top.step.material, thickness: top.thickness })
   }
 
   Stack { glass: @glass, films }
 }
+
+fn films_of(layers: [Layer]) -> List<Film> {
+  layers.map(layer => Film { material: layer.step.material, thickness: layer.thickness })
+}
+
+// ## The test glass
+
+// An unfinished layer is watched to its end on the glass that it began on, since its cutoff would
+// mean nothing on another. So the fresh glass is first used by the next layer.
+pub fn Coating.swap(edit self, glass: Glass) { @next_glass = glass }
+
+// The test glass that the unfinished layer is watched on, or else that the next one will be, with
+// the finished layers that are on it.
+fn Coating.beneath(self) -> Stack {
+  fresh_glass = if @unfinished is some(top) { top.fresh_glass } else { @next_glass }
+  if fresh_glass is some(glass) { return Stack { glass, films: [] } }
+
+  for first, layer in reverse @layers {
+    if layer.fresh_glass is some(glass) {
+      return Stack { glass, films: films_of(@layers[first..]) }
+    }
+  }
+
+  Stack { glass: @glass, films: films_of(@layers) }
+}
+
+// ## Layers
 
 pub fn Coating.begin_layer(edit self, instruction: Instruction) {
   claim @layers == old @layers
@@ -76,31 +119,32 @@ pub fn Coating.begin_layer(edit self, instruction: Instruction) {
       and top.thickness == 0
   }
 
-  // **Thickness.** The pick is made for the layers that are really beneath.
+  // **Thickness.** The pick is made for what's really on the test glass.
   claim if succeeds and instruction is :by_thickness(material, target) {
-    @unfinished?.step == picker.pick((old self).stack(), material, target)
+    @unfinished?.step == picker.pick((old self).beneath(), material, target)
   }
 
   claim if fails Refusal.flat and instruction is :by_thickness(material, target) {
-    picker.pick((old self).stack(), material, target) is none
+    picker.pick((old self).beneath(), material, target) is none
   }
 
   // The monitor starts afresh, from the reflection of the layers beneath.
   claim if succeeds { @has_just_begun() }
   claim if succeeds {
     @unfinished is some(top)
-      and top.monitor == Monitor((old self).stack().reflectance(top.step.wavelength))
+      and top.monitor == Monitor((old self).beneath().reflectance(top.step.wavelength))
   }
 
   if @unfinished is not none { fail Refusal.unfinished }
   if @layers.size >= max_layers { fail Refusal.too_many_layers }
 
-  stack = @stack()
-  step = step_for(instruction, stack)
+  beneath = @beneath()
+  step = step_for(instruction, beneath)
   @unfinished = Unfinished {
     step,
     thickness: 0,
-    monitor: Monitor(stack.reflectance(step.wavelength)),
+    monitor: Monitor(beneath.reflectance(step.wavelength)),
+    fresh_glass: @next_glass.take(),
   }
 }
 
@@ -136,9 +180,9 @@ pub fn Coating.grow(edit self, gain: Gain) {
     }
   }
 
-  // That reading is the reflection of the whole stack as it now stands, and the monitor keeps it.
-  claim if old @unfinished is some(was) {
-    signal = @stack().reflectance(was.step.wavelength)
+  // That reading is the test glass's reflection as it now stands, and the monitor keeps it.
+  claim if old @unfinished is some(was)
+      and (old self).signal_at(min(was.thickness + gain, 5_000)) is some(signal) {
     match @unfinished {
       some(top) => top.monitor.follows(was.monitor, signal)
       none => @layers.last() is some(layer) and layer.signal == signal
@@ -156,8 +200,9 @@ pub fn Coating.grow(edit self, gain: Gain) {
 }
 
 fn Coating.take_reading(edit self) {
-  stack = @stack()
+  var stack = @beneath()
   edit top = @unfinished else panic("a layer has begun")
+  stack.films.push(Film { material: top.step.material, thickness: top.thickness })
   signal = stack.reflectance(top.step.wavelength)
   is_due = top.monitor.is_due(top.step, signal)
   top.monitor.record(signal)
@@ -174,7 +219,7 @@ pub fn Coating.grow_to_end(edit self) {
     and @layers.last() is some(layer)
     and @has_added(old @layers, was.step, layer.thickness)
 
-  beneath = Coating { ..self, unfinished: none }.stack()
+  beneath = @beneath()
   edit top = @unfinished else panic("a layer has begun")
   trace = beneath.trace(top.step.material, top.step.wavelength)
   (gain, turning_points) = (top.step.material.usual_gain(), trace.turning_points(max_thickness))
@@ -226,6 +271,7 @@ fn Coating.finish(edit self, ending: Ending) {
     thickness: top.thickness,
     signal: top.monitor.latest,
     ending,
+    fresh_glass: top.fresh_glass,
   })
 }
 
@@ -289,13 +335,14 @@ spec fn Coating.may_read(self, thickness: Thickness, signal: Reflectance) -> Boo
 
 fn Coating.signal_at(self, thickness: Thickness) -> Reflectance? {
   top = try @unfinished
-  thicker = Coating { ..self, unfinished: Unfinished { ..top, thickness } }
-  thicker.stack().reflectance(top.step.wavelength)
+  var stack = @beneath()
+  stack.films.push(Film { material: top.step.material, thickness })
+  stack.reflectance(top.step.wavelength)
 }
 
 fn Coating.signal_beneath(self) -> Reflectance? {
   top = try @unfinished
-  Coating { ..self, unfinished: none }.stack().reflectance(top.step.wavelength)
+  @beneath().reflectance(top.step.wavelength)
 }
 
 spec fn Coating.has_added(self, earlier: [Layer], step: Step, thickness: Nanometers) -> Bool {

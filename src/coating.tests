@@ -176,3 +176,54 @@ test "on any stack, an accepted cutoff with `after` comes within a cycle of that
     expect layer.ending is :signal and F64(after - 1) < quarters < F64(after) + 3.0
   }
 }
+
+// ## A fresh test glass
+
+// A glass is swapped in before the layer begins, while it grows, both or neither.
+data Laying { before: Glass?, material: Material, target: Target, meanwhile: Glass? }
+type Layings = List<Laying> where it.size <= 5
+
+// The model is a coating that never has a swap, and is replaced by a bare one instead.
+test "each layer goes just as it would on lenses with only what was begun on its test glass" (
+  glass: Glass,
+  layings: Layings,
+) {
+  var coating = Coating(glass), model = Coating(glass), films = List<Film>()
+  var fresh_glass: Glass? = none
+  for laying in layings {
+    if laying.before is some(bare) {
+      coating.swap(bare)
+      (model, fresh_glass) = (Coating(bare), bare)
+    }
+
+    instruction = Instruction.by_thickness(laying.material, laying.target)
+    model.begin_layer(instruction) catch reason {
+      expect coating.begin_layer(instruction) fails reason
+      continue
+    }
+
+    coating.begin_layer(instruction)
+    coating.grow(laying.material.usual_gain())
+    if laying.meanwhile is some(bare) { coating.swap(bare) }
+    coating.grow(laying.material.usual_gain())
+    coating.grow_to_end()
+    model.grow_to_end()
+
+    expected = model.layers.last() else panic("it has ended")
+    expect coating.layers.last() == Layer { ..expected, fresh_glass: fresh_glass.take() }
+    films.push(Film { material: laying.material, thickness: expected.thickness })
+    if laying.meanwhile is some(bare) { (model, fresh_glass) = (Coating(bare), bare) }
+  }
+
+  expect coating.stack() == Stack { glass, films }
+}
+
+test "a layer can't be moved to another test glass" {
+  var earlier = Coating(:crown), moved = Coating(:crown)
+  step = Step { material: :mgf2, wavelength: 550, cutoff: :hand }
+  moved.swap(:flint)
+  earlier.begin_layer(:by_signal(step))
+  moved.begin_layer(:by_signal(step))
+  if each(true, false) { moved.end_layer() }
+  expect not moved.builds_on(earlier)
+}
