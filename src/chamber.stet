@@ -44,7 +44,7 @@ pub type Chamber {
   }
 
   // **Resuming.** No interruption touches a layer, or what the monitor has seen of it.
-  claim every method except [load, unload, begin_layer, end_layer, tick] {
+  claim every method except [load, unload, swap, begin_layer, end_layer, tick] {
     @coating == old @coating
   }
 
@@ -102,6 +102,12 @@ pub fn Chamber.unload(edit self) -> Coating {
   if coating.unfinished is not none { fail Refusal.unfinished }
   @coating = none
   coating
+}
+
+// The door stays shut, so this has no interlock.
+pub fn Chamber.swap(edit self, glass: Glass) {
+  edit coating = @coating else fail Refusal.empty
+  coating.swap(glass)
 }
 
 // ## Layers

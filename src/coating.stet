@@ -92,6 +92,13 @@ fn films_of(layers: [Layer]) -> List<Film> {
 // mean nothing on another. So the fresh glass is first used by the next layer.
 pub fn Coating.swap(edit self, glass: Glass) { @next_glass = glass }
 
+// The glass of the latest swap, if there has been one.
+pub fn Coating.last_swap(self) -> Glass? {
+  @next_glass
+    else @unfinished?.fresh_glass
+    else @layers.last_where(layer => layer.fresh_glass is not none)?.fresh_glass
+}
+
 // The test glass that the unfinished layer is watched on, or else that the next one will be, with
 // the finished layers that are on it.
 fn Coating.beneath(self) -> Stack {

@@ -16,8 +16,8 @@ pub fn run(edit state: State, command: Command) -> Text {
     controller_after(old state, command) is none
   }
 
-  // **Resuming.** Only LOAD, OPEN, END and UNLOAD touch the coating.
-  claim if command is not (:operate(:load(_) | :open(_) | :end) | :unload) {
+  // **Resuming.** Only LOAD, SWAP, OPEN, END and UNLOAD touch the coating.
+  claim if command is not (:operate(:load(_) | :swap(_) | :open(_) | :end) | :unload) {
     state.controller.chamber.coating == old state.controller.chamber.coating
   }
 

@@ -683,6 +683,143 @@ test "a trial shows that a turn under 0.01% away is skipped" {
   expect listed.map(word => word?.to_float()?.round()) == [100.0, 205.0]
 }
 
+// ## A fresh test glass
+
+// The words of one line of a listing, where the first line after the count is number 1.
+fn row(reply: Str, number: Int) -> List<Text> {
+  reply.lines()[number].words().map(word => "{word}")
+}
+
+fn is_near(word: Str, expected: F64, tolerance: F64) -> Bool {
+  word.to_float() is some(number) and (number - expected).abs() <= tolerance
+}
+
+// What a reply to CURVE has at 550 nm.
+fn at_550(reply: Str) -> F64 {
+  ["550", percent] = row(reply, 18)[..] else panic("that isn't a curve")
+  percent.to_float() else panic("that isn't a percentage")
+}
+
+test "sio2 on silica can be watched on flint, and the lenses are still silica" {
+  var state = state_with("silica", ["sio2"])
+  expect send(edit state, "OPEN sio2 thickness 100") == "ERR flat"
+  expect send(edit state, "SWAP flint") == "OK"
+  for line in ["STATUS", "OPEN sio2 thickness 100", "WAIT"] {
+    send_all(edit state, [line])
+    expect field(state, "glass") == "silica" and field(state, "test") == "flint"
+  }
+
+  listed = send(edit state, "LAYERS")
+  expect is_near(row(listed, 1)[1], 100.0, 0.2) and listed.ends_with(" for 100.000 on flint")
+  expect send(edit state, "CURVE").contains("\n550 3.4913\n")
+}
+
+test "after a swap, a layer starts from the bare glass, and only its own line says so" {
+  var state = state_with("crown", ["tio2", "sio2"])
+  send_all(edit state, ["OPEN tio2 550 max", "WAIT"])
+  var unswapped = copy state
+  send_all(edit unswapped, ["OPEN tio2 550 max", "WAIT"])
+  expect is_near(row(send(edit unswapped, "LAYERS"), 2)[1], 117.1, 0.2)
+
+  send_all(edit state, ["SWAP crown", "OPEN tio2 550 max"])
+  expect send(edit state, "LAYERS").ends_with("\n2 0.000 4.2383 unfinished tio2 550 max on crown")
+  send_all(edit state, ["WAIT", "OPEN sio2 550 min", "WAIT"])
+  expect endings(edit state)
+    == ["signal tio2 550 max", "signal tio2 550 max on crown", "signal sio2 550 min"]
+  expect field(state, "test") == "crown"
+
+  listed = send(edit state, "LAYERS")
+  for at, (thickness, signal) in [(58.6, 32.30), (58.6, 32.30), (94.3, 6.80)] {
+    words = row(listed, at + 1)
+    expect is_near(words[1], thickness, 0.2) and is_near(words[2], signal, 0.005)
+  }
+
+  expect (at_550(send(edit state, "CURVE")) - 2.81).abs() <= 0.02
+  send_all(edit state, ["COOL tio2", "COOL sio2", "WAIT", "VENT", "WAIT", "UNLOAD"])
+  expect send(edit state, "LAYERS 1") == listed
+}
+
+const low = "RECIPE low mgf2 550 fall 1"
+
+test "a trial from the lenses goes by the test glass, and one with a glass doesn't" {
+  var state = State.new()
+  send_all(edit state, [low, "LOAD crown"])
+  expect send(edit state, "TRY LAYERS low").starts_with("ERR unreachable step 1 ")
+
+  send_all(edit state, ["SWAP flint"])
+  listed = send(edit state, "TRY LAYERS low")
+  expect listed.starts_with("OK 1\n") and listed.ends_with(" mgf2 550 fall 1.0000 on flint")
+  expect is_near(row(listed, 1)[1], 78.7, 0.2)
+  expect (at_550(send(edit state, "TRY CURVE low")) - 1.58).abs() <= 0.005
+  expect send(edit state, "TRY LAYERS low crown").starts_with("ERR unreachable step 1 ")
+  expect send(edit state, "TRY LAYERS low flint") == listed.trim_suffix(" on flint")
+
+  // The trials haven't used the glass up.
+  send_all(edit state, ["RUN low", "WAIT"])
+  expect endings(edit state) == ["signal mgf2 550 fall 1.0000 on flint"]
+}
+
+test "a swap needs lenses and a glass, and LOAD brings its own test glass" {
+  var state = State.new()
+  expect send(edit state, "SWAP flint") == "ERR empty"
+  send_all(edit state, ["LOAD crown"])
+  expect send(edit state, "SWAP ruby") == "ERR bad_glass"
+  for line in ["SWAP", "SWAP flint crown"] { expect send(edit state, line) == "ERR arguments" }
+
+  send_all(edit state, ["SWAP flint", "UNLOAD", "LOAD crown"])
+  expect field(state, "test") is none and send(edit state, "LAYERS 1") == "OK 0"
+  send_all(edit state, ["PUMP", "WAIT", "HEAT mgf2", "WAIT", "OPEN mgf2 550 min", "WAIT"])
+  words = row(send(edit state, "LAYERS"), 1)
+  expect is_near(words[1], 100.1, 0.2) and is_near(words[2], 1.25, 0.005)
+  expect endings(edit state) == ["signal mgf2 550 min"]
+}
+
+test "the latest swap is the one that counts" {
+  var state = ready_state()
+  for glass in ["flint", "silica", "crown"] {
+    send_all(edit state, ["SWAP {each("silica", "flint")}", "SWAP {glass}"])
+    for line in ["STATUS", "OPEN mgf2 550 hand", "END", "OPEN mgf2 550 hand", "END"] {
+      send_all(edit state, [line])
+      expect field(state, "test") == glass
+    }
+
+    expect endings(edit state).last_items(2)
+      == ["hand mgf2 550 hand on {glass}", "hand mgf2 550 hand"]
+  }
+}
+
+test "a layer that's unfinished at a swap ends just as it would have, and the next is on the glass" {
+  var state = ready_state()
+  step = each("mgf2 550 min", "mgf2 550 rise 3 after 1", "mgf2 thickness 150")
+  send_all(edit state, ["RECIPE single {step}"])
+  cases: List<(Text, List<Text>, List<Text>)> = [
+    ("OPEN {step}", [], []),
+    ("OPEN {step}", ["CLOSE"], ["RESUME"]),
+    ("OPEN {step}", ["SEAL", "WAIT", "PUMP", "WAIT"], ["RESUME"]),
+    ("RUN single", ["CLOSE"], ["RESUME"]),
+  ]
+
+  (start, interruption, resumption) = each(cases)
+  send_all(edit state, [start])
+  pass(edit state, 500)
+  for line in interruption { send_all(edit state, [line]) }
+
+  var unswapped = copy state
+  send_all(edit state, ["SWAP flint"])
+  expect send(edit state, "STATUS").replace(" test=flint", "") == send(edit unswapped, "STATUS")
+  for line in resumption {
+    expect send(edit state, line) == "OK" and send(edit unswapped, line) == "OK"
+  }
+
+  // With one seed, both chambers get the same rates.
+  state.advance(10_000, 1)
+  unswapped.advance(10_000, 1)
+  expect state.coating(none).layers.size == 1
+  expect send(edit state, "LAYERS") == send(edit unswapped, "LAYERS")
+  send_all(edit state, ["PUMP", "WAIT", "HEAT mgf2", "WAIT", "OPEN mgf2 550 min"])
+  expect send(edit state, "LAYERS").ends_with("\n2 0.000 7.1976 unfinished mgf2 550 min on flint")
+}
+
 // ## An engineer who does things at random
 
 type Used = mgf2 | tio2

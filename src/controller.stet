@@ -14,6 +14,7 @@ pub type Control =
   | heat(Material)
   | cool(Material)
   | load(Glass)
+  | swap(Glass)
   | open(Instruction)
   | close
   | resume
@@ -111,7 +112,7 @@ pub fn Controller.operate(edit self, control: Control) {
         fails == vessel.sources.any(source => source.is_on or source.temperature > 100)
       :set_valve(_) | :cool(_) => succeeds
       :heat(_) => succeeds == (vessel.valve is not :venting and vessel.pressure <= 1)
-      :load(_) | :open(_) | :close | :resume | :end => true
+      :load(_) | :swap(_) | :open(_) | :close | :resume | :end => true
     }
   }
 
@@ -145,8 +146,20 @@ pub fn Controller.operate(edit self, control: Control) {
     control is :open(_) | :resume
   }
 
-  // **Resuming.** Only LOAD, OPEN and END touch the coating, so no interruption does.
-  claim if control is not (:load(_) | :open(_) | :end) { @chamber.coating == old @chamber.coating }
+  // **Resuming.** Only LOAD, SWAP, OPEN and END touch the coating, so no interruption does.
+  claim if control is not (:load(_) | :swap(_) | :open(_) | :end) {
+    @chamber.coating == old @chamber.coating
+  }
+
+  // SWAP only sets the next layer's test glass, and leaves an unfinished layer just as it was.
+  claim if succeeds and control is :swap(glass) {
+    old @chamber.coating is some(earlier)
+      and @chamber.coating is some(later)
+      and later.next_glass == glass
+      and later.glass == earlier.glass
+      and later.layers == earlier.layers
+      and later.unfinished == earlier.unfinished
+  }
 
   // An interrupted layer can always go on, once the vacuum and its source are back.
   claim if control is :resume and old @run is none {
@@ -211,6 +224,7 @@ pub fn Controller.operate(edit self, control: Control) {
     :heat(material) => @chamber.heat(material)
     :cool(material) => @chamber.cool(material)
     :load(glass) => @chamber.load(glass)
+    :swap(glass) => @chamber.swap(glass)
     :open(step) => {
       @check_no_run()
       @chamber.begin_layer(step)

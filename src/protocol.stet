@@ -43,6 +43,7 @@ pub fn parse(line: [u8]) -> Request {
     ["heat", material] => by_hand(:heat(parse_material(material)))
     ["cool", material] => by_hand(:cool(parse_material(material)))
     ["load", glass] => by_hand(:load(parse_glass(glass)))
+    ["swap", glass] => by_hand(:swap(parse_glass(glass)))
     ["unload"] => :command(:unload)
     ["open", ..] => by_hand(:open(parse_instruction(words[1..])))
     ["close"] => by_hand(:close)
@@ -72,7 +73,7 @@ fn by_hand(control: Control) -> Request { :command(:operate(control)) }
 fn is_command(word: Str) -> Bool {
   word is "status" | "wait" | "watch" | "quit" | "pump" | "seal" | "vent" | "heat" | "cool" | "load"
     | "unload" | "curve" | "batches" | "open" | "close" | "resume" | "end" | "run" | "abort"
-    | "layers" | "recipe" | "recipes" | "delete" | "try"
+    | "layers" | "recipe" | "recipes" | "delete" | "try" | "swap"
 }
 
 fn parse_name(word: Str) -> RecipeName { RecipeName.of(word) else fail Refusal.bad_name }

@@ -1,7 +1,7 @@
 // The text of each reply, without its last newline.
 import ./coating { Coating }
 import ./controller { Controller, Run }
-import ./materials { Material }
+import ./materials { Glass, Material }
 import ./recipes { Instruction, Recipe, Step }
 import ./refusal { Refusal }
 import ./trial { Obstacle }
@@ -40,7 +40,8 @@ fn run_text(run: Run, steps_done: Int) -> Text {
 }
 
 fn coating_text(coating: Coating) -> Text {
-  lenses = "glass={coating.glass.name} layers={coating.layers.size}"
+  test_glass: Text = if coating.last_swap() is some(glass) { " test={glass.name}" } else { "" }
+  lenses = "glass={coating.glass.name}{test_glass} layers={coating.layers.size}"
   top = coating.unfinished else return lenses
   "{lenses} material={top.step.material.name} thickness={top.thickness} signal={top.monitor.latest}"
 }
@@ -61,24 +62,25 @@ pub fn layers(coating: Coating) -> List<Text> {
   claim result.size == coating.layers.size + (if coating.unfinished is none { 0 } else { 1 })
   claim every at, layer in coating.layers {
     result[at]
-      == "{at + 1} {layer.thickness} {layer.signal} {layer.ending.name} {step_text(layer.step)}"
+      == "{at + 1} {layer.thickness} {layer.signal} {layer.ending.name} {laid_text(layer.step, layer.fresh_glass)}"
   }
 
   claim if coating.unfinished is some(top) {
     at = coating.layers.size
-    result[at] == "{at + 1} {top.thickness} {top.monitor.latest} unfinished {step_text(top.step)}"
+    result[at]
+      == "{at + 1} {top.thickness} {top.monitor.latest} unfinished {laid_text(top.step, top.fresh_glass)}"
   }
 
   var lines = List<Text>()
   for at, layer in coating.layers {
     lines.push(
-      "{at + 1} {layer.thickness} {layer.signal} {layer.ending.name} {step_text(layer.step)}"
+      "{at + 1} {layer.thickness} {layer.signal} {layer.ending.name} {laid_text(layer.step, layer.fresh_glass)}"
     )
   }
 
   if coating.unfinished is some(top) {
     lines.push(
-      "{lines.size + 1} {top.thickness} {top.monitor.latest} unfinished {step_text(top.step)}"
+      "{lines.size + 1} {top.thickness} {top.monitor.latest} unfinished {laid_text(top.step, top.fresh_glass)}"
     )
   }
 
@@ -108,6 +110,12 @@ fn instruction_text(instruction: Instruction) -> Text {
     :by_signal(step) => step_text(step)
     :by_thickness(material, target) => "{material.name} thickness {target}"
   }
+}
+
+// Writes a layer's step, and then its test glass if it's the first layer on a fresh one.
+fn laid_text(step: Step, fresh_glass: Glass?) -> Text {
+  glass = fresh_glass else return step_text(step)
+  "{step_text(step)} on {glass.name}"
 }
 
 // Writes a step as a command gives it, and then the thickness that it was picked for, if any.
