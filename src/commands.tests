@@ -364,7 +364,8 @@ test "a recipe stops with its sources off at a step that couldn't be cut off" {
   expect send(edit state, "STATUS").ends_with("recipe=a done=1/2 run=stuck:unreachable")
   expect not send(edit state, "STATUS").contains("=on:")
 
-  // Nothing can change the stack meanwhile, so trying the step again would only heat its source.
+  // Without a swap, the test glass stays as it is, so trying the step again would only heat its
+  // source.
   expect send(edit state, "RESUME") == "ERR unreachable"
   send_all(edit state, ["CLOSE"])
   expect field(state, "run") == "stuck:unreachable"
@@ -818,6 +819,41 @@ test "a layer that's unfinished at a swap ends just as it would have, and the ne
   expect send(edit state, "LAYERS") == send(edit unswapped, "LAYERS")
   send_all(edit state, ["PUMP", "WAIT", "HEAT mgf2", "WAIT", "OPEN mgf2 550 min"])
   expect send(edit state, "LAYERS").ends_with("\n2 0.000 7.1976 unfinished mgf2 550 min on flint")
+}
+
+test "a mirror that sticks at its 20th layer runs to its end on a fresh test glass" {
+  var state = State.new()
+  steps = List.filled(15, "tio2 550 max, sio2 550 min").join(",")
+  send_all(edit state, ["RECIPE mirror {steps}", "LOAD crown", "RUN mirror"])
+  expect send(edit state, "SWAP crown") == "ERR running"
+  expect send(edit state, "WAIT").ends_with(" done=19/30 run=stuck:flat")
+  before = send(edit state, "LAYERS")
+
+  send_all(edit state, ["SWAP crown"])
+  expect send(edit state, "STATUS").ends_with(" done=19/30 run=paused")
+  send_all(edit state, ["RESUME", "WAIT"])
+  expect field(state, "run") is none and field(state, "test") == "crown"
+
+  lines = send(edit state, "LAYERS").lines()
+  expect lines[0] == "OK 30" and lines[1..20] == before.lines()[1..]
+  expect lines[20].ends_with(" sio2 550 min on crown")
+  expect lines.count(line => line.contains(" on ")) == 1
+  expect at_550(send(edit state, "CURVE")) > 99.999
+}
+
+test "after a swap, a stuck run waits for RESUME, and may then stick again" {
+  var state = State.new()
+  send_all(edit state, [low, "LOAD crown", "RUN low", "WAIT"])
+  expect send(edit state, "SWAP ruby") == "ERR bad_glass"
+  expect field(state, "run") == "stuck:unreachable"
+
+  send_all(edit state, ["SWAP silica"])
+  pass(edit state, 1_000)
+  expect field(state, "run") == "paused" and field(state, "mgf2") == "off:20"
+  expect send(edit state, "OPEN mgf2 550 min") == "ERR paused"
+
+  send_all(edit state, ["RESUME", "WAIT"])
+  expect field(state, "run") == "stuck:unreachable" and send(edit state, "LAYERS") == "OK 0"
 }
 
 // ## An engineer who does things at random

@@ -54,8 +54,8 @@ pub type Controller { pub readonly chamber: Chamber = Chamber(), pub readonly ru
     }
   }
 
-  // A run that's stuck stays so until it's aborted.
-  claim every method except [abort, set_progress] {
+  // A run that's stuck stays so until it's aborted, or `operate` swaps the test glass.
+  claim every method except [abort, operate, set_progress] {
     if old @run?.progress is some(:stuck(reason)) { @run?.progress == Progress.stuck(reason) }
   }
 
@@ -218,13 +218,23 @@ pub fn Controller.operate(edit self, control: Control) {
 
   claim if control is :resume and old @run?.progress is some(:paused) { succeeds and @is_running() }
 
+  // A stuck one is paused by a swap, and by no other control. A swap does nothing else to a run.
+  claim if old @run?.progress is some(:stuck(reason)) {
+    @run?.progress == if control is :swap(_) { Progress.paused } else { Progress.stuck(reason) }
+  }
+
+  claim if control is :swap(_) and old @run?.progress is not some(:stuck(_)) { @run == old @run }
+
   if @is_running() and control is not :close { fail Refusal.running }
   match control {
     :set_valve(valve) => @chamber.set_valve(valve)
     :heat(material) => @chamber.heat(material)
     :cool(material) => @chamber.cool(material)
     :load(glass) => @chamber.load(glass)
-    :swap(glass) => @chamber.swap(glass)
+    :swap(glass) => {
+      @chamber.swap(glass)
+      if @run?.progress is some(:stuck(_)) { @set_progress(:paused) }
+    }
     :open(step) => {
       @check_no_run()
       @chamber.begin_layer(step)

@@ -409,6 +409,23 @@ test "a count of turns and a pick both survive a pause, a stop and a lost vacuum
   })
 }
 
+test "a swap survives a stop, and the run that it unstuck goes on" {
+  with_server(() => {
+    send_all(["RECIPE low mgf2 550 fall 1", "LOAD crown", "RUN low"])
+    expect send("engineer", "WAIT").ends_with(" run=stuck:unreachable")
+    send_all(["SWAP silica", "RESUME"])
+    expect send("engineer", "WAIT").ends_with(" layers=0 recipe=low done=0/1 run=stuck:unreachable")
+    send_all(["SWAP flint"])
+
+    stop_and_restart(each(0..3))
+    expect send("after", "STATUS").ends_with(" test=flint layers=0 recipe=low done=0/1 run=paused")
+    expect send("after", "RESUME") == "OK"
+    expect send("after", "WAIT").ends_with(" glass=crown test=flint layers=1")
+    [(thickness, "signal")] = layers("after")[..] else panic("the layer should be finished")
+    expect (thickness - 78.7).abs() <= 0.2 and send("after", "LAYERS").ends_with(" on flint")
+  })
+}
+
 test "the chamber stands still while its disk is full, and then goes on" {
   with_server(() => {
     grow_part_of_a_layer()
