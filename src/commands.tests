@@ -1,3 +1,5 @@
+import ./materials { Glass }
+import ./optics { Film, Stack }
 import ./protocol
 import ./units { Nanometers }
 
@@ -866,6 +868,7 @@ type Action =
   | vent
   | heat(Used)
   | cool(Used)
+  | swap(Glass)
   | open(Used)
   | open_by_thickness(Used)
   | close
@@ -883,6 +886,7 @@ fn line_for(action: Action) -> Text? {
   match action {
     :heat(used) => "HEAT {used.name}"
     :cool(used) => "COOL {used.name}"
+    :swap(glass) => "SWAP {glass.name}"
     :open(used) => "OPEN {used.name} 400 {if used is :mgf2 { "min" } else { "max" }}"
     :open_by_thickness(used) => "OPEN {used.name} thickness 60"
     :run => "RUN pair"
@@ -927,12 +931,30 @@ test "that's also so when a run begins a layer in the tick that ends the one ben
   check_record_after([:run_design, :pass(255)])
 }
 
+test "that's also so when the glass is swapped in the middle of a run's layer" {
+  check_record_after([
+    :run_design,
+    :pass(50),
+    :close,
+    :swap(:flint),
+    :resume,
+    :pass(255),
+    :pass(255),
+  ])
+}
+
 fn check_record_after(actions: [Action]) {
   var state = ready_state(), deposits = List<Deposit>()
+  var swaps = Map<Int, Glass>()  // By how many layers had been begun.
   send_all(edit state, ["RECIPE pair tio2 400 max, mgf2 400 min", "HEAT tio2", "WAIT"])
   send_all(edit state, ["RECIPE design mgf2 thickness 150, mgf2 380 max after 1, tio2 thickness 5"])
   for action in actions {
-    if line_for(action) is some(line) { expect send(edit state, line) != "ERR unknown" }
+    if line_for(action) is some(line) {
+      reply = send(edit state, line)
+      expect reply != "ERR unknown"
+      if action is :swap(glass) and reply == "OK" { swaps[deposits.size] = glass }
+    }
+
     note_new_layer(state, edit deposits)
     for _ in 0..if action is :pass(tens) { 10 * Int(tens) } else { 20 } {
       pass_and_measure(edit state, edit deposits)
@@ -952,5 +974,13 @@ fn check_record_after(actions: [Action]) {
       expect layer.thickness <= target + 0.2
       expect layer.ending is :hand or layer.thickness >= target - 0.2
     }
+  }
+
+  var test_glass = Stack { glass: :crown, films: [] }
+  for at, layer in layers {
+    if swaps.get(at) is some(glass) { test_glass = Stack { glass, films: [] } }
+    test_glass.films.push(Film { material: layer.step.material, thickness: layer.thickness })
+    expect layer.signal == test_glass.reflectance(layer.step.wavelength)
+    expect layer.fresh_glass == swaps.get(at)
   }
 }

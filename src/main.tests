@@ -528,6 +528,34 @@ test "trials that race with a run are answered from before it or refused, and sa
   })
 }
 
+test "when a swap races with OPEN, the layer is watched on the glass that its line names" {
+  with_server(() => {
+    send_all(["LOAD crown", "PUMP", "WAIT", "HEAT mgf2", "WAIT"])
+    expect simulate(only: [], () => race(["SWAP flint", "OPEN mgf2 550 min"])) == ["OK", "OK"]
+    send_all(["WAIT", "OPEN mgf2 550 hand"])
+
+    // A quarter wave of mgf2 leaves 1.25% on crown, and 0.21% on flint.
+    [_, first, second] = send("engineer", "LAYERS").lines()[..] else panic("there are two layers")
+    was_first = first.ends_with(" on flint")
+    expect first.contains(if was_first { " 0.21" } else { " 1.25" })
+    expect second.ends_with(" on flint") != was_first
+  })
+}
+
+test "whatever fails, a stuck run is paused just if the swap was saved" {
+  with_server(() => {
+    send_all(["RECIPE low mgf2 550 fall 1", "LOAD crown", "RUN low", "WAIT"])
+    wait(1m)
+    reply = simulate(() => send("engineer", "SWAP flint"))
+
+    status = send("after", "STATUS")
+    was_saved = status.ends_with(" glass=crown test=flint layers=0 recipe=low done=0/1 run=paused")
+    was_dropped =
+      status.ends_with(" glass=crown layers=0 recipe=low done=0/1 run=stuck:unreachable")
+    expect was_saved or (was_dropped and reply != "OK")
+  })
+}
+
 test "when one client heats a source as another vents, only one of them succeeds" {
   with_server(() => {
     send_all(["PUMP", "WAIT"])

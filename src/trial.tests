@@ -33,15 +33,21 @@ fn instruction_for(material: Material, choice: Choice) -> Instruction {
 
 test "a trial gives exactly what a run at the usual rates does, and sticks where that does" (
   glass: Glass,
+  test_glass: Glass?,
   choices: Choices,
 ) {
   set_time_limit(120s)
   recipe = Recipe { steps: choices.map(((material, choice)) => instruction_for(material, choice)) }
-  var controller = Controller()
+  var controller = Controller(), lenses = Coating(glass)
   controller.operate(:load(glass))
+  if test_glass is some(fresh) {
+    controller.operate(:swap(fresh))
+    lenses.swap(fresh)
+  }
+
   run_steadily(edit controller, recipe)
 
-  (trial, real) = (Trial { lenses: Coating(glass), recipe }, controller.chamber.loaded())
+  (trial, real) = (Trial { lenses, recipe }, controller.chamber.loaded())
   if controller.run?.progress is some(:stuck(reason)) {
     expect trial.outcome() fails Obstacle { step_number: real.layers.size + 1, reason }
   } else {

@@ -111,6 +111,23 @@ def curve_covers_every_material_and_an_unfinished_layer(glass):
     check_curve(engineer.rows("UNLOAD"), glass, layers)
 
 
+def every_layer_can_have_a_fresh_test_glass():
+    engineer = Client()
+    engineer.do("LOAD silica", "PUMP", "WAIT", "HEAT mgf2", "HEAT zro2", "WAIT")
+    glasses = (list(GLASSES) * 34)[:100]
+    for glass, material in zip(glasses, ["mgf2", "zro2"] * 50):
+        engineer.do(f"SWAP {glass}", f"OPEN {material} thickness 20", "WAIT")
+
+    layers = engineer.rows("LAYERS")
+    assert [layer[-2:] for layer in layers] == [["on", glass] for glass in glasses]
+    for glass, layer in zip(glasses, layers):
+        assert abs(float(layer[1]) - 20) <= 0.2, layer
+        assert abs(float(layer[2]) - reflectance(glass, [layer], int(layer[5]))) < 0.0001, layer
+
+    assert " test=flint " in engineer.do("SWAP flint", "COOL mgf2", "COOL zro2", "WAIT", "VENT", "WAIT")
+    check_curve(engineer.rows("UNLOAD"), "silica", layers)
+
+
 def longest_trials_hold_nobody_up():
     engineer = Client()
     longest = {"turns": ["al2o3 780 max after 20"] * 100, "thick": ["tio2 thickness 1000", "zro2 thickness 1000"] * 50}
@@ -174,6 +191,7 @@ try:
     longest_recipe_survives_a_kill()
     for glass in GLASSES:
         curve_covers_every_material_and_an_unfinished_layer(glass)
+    every_layer_can_have_a_fresh_test_glass()
     longest_trials_hold_nobody_up()
     tables_fill_up()
     server.terminate()
