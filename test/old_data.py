@@ -1,12 +1,13 @@
 #!/usr/bin/env python3
-# Recipes, a batch and a run in progress carry on from a data folder that was written before there
-# were steps by thickness or counts of turns. The test runner sets PROGRAM and PORT.
-import base64, lzma, os, socket, subprocess
+# Recipes, a batch and a run in progress carry on from the data folders that earlier versions wrote.
+# The test runner sets PROGRAM and PORT.
+import base64, contextlib, lzma, os, socket, subprocess
 
 PORT = int(os.environ["PORT"])
 
-# That program was stopped partway through the second layer of the recipe "three".
-OLD_FILES = {
+# This is from before there were steps by thickness or counts of turns. That program was stopped
+# partway through the second layer of the recipe "three".
+BEFORE_THICKNESS = {
     "state.0": """
         /Td6WFoAAATm1rRGAgAhARwAAAAQz1jM4AA/AAldAAUMVA6SZsAAAAAAAABfxZ0OPOatwAABJUBcJKm+H7bzfQEAAAAABFla
     """,
@@ -48,6 +49,51 @@ OLD_FILES = {
     """,
 }
 
+# This is from before there was SWAP. Its run was stuck at the second step of the recipe "low".
+BEFORE_SWAP = {
+    "state.0": """
+        /Td6WFoAAATm1rRGAgAhARYAAAB0L+Wj4AA/AAldAAUMVA6SZsAAAAAAAABfxZ0OPOatwAABJUBcJKm+H7bzfQEAAAAABFla
+    """,
+    "state.1": """
+        /Td6WFoAAATm1rRGAgAhARYAAAB0L+Wj4Q//CSBdAAVuMjfREtgoUKbBa8hQ2fZPSqXnAqX+fXVOgqjkkvWxn5HghsKNefzucYKt
+        AUJBVTjyk5Bj5wSkfPjgRedEK9w4SuebD5K5jNhxoFNSLG3b2zhHZKd7tnRF0aQhoBk716eeCpDQ5HLlu6/CUVU8A5aw2PU2LGRy
+        Y2uJ38CLeO9fZujdqM4TLNuRQLppbw5JbaDalLWi50Smm6OMaHKTPIcmP5uIkVmLrkTEGAJ1I7aOh294pQF4mLAAyPpjOZXdRAgI
+        GEwpEJ3ajOml6K590PJ2IJxKI5TMRR/AGyV9NtHxB65C1wcXd9nThF4CEBD+Zj6Sl0Gz1VeEVx9Jq54cPxqwKffAugWR4yFR7inR
+        sENcEBd4r8h3InRZLxciT7owUy4tGBZTyUIMJFQzrd0ZXae/Ouo5TWenAG5zY1JGIZbBU7ihMkYWSC57137IuvGu+gsbBoh5J+8D
+        OQ4vE8f1QjxCggqRjzd3CvlGctOQnRk4kJX0hPMzh2dWHCuePGLx/p3OWyRvKTIpu6mc+FbJmbe9VDmJS6GJbm8eWpArsxde18oN
+        KzJ3k/HqvMqpPRDaOWFHamGW8i5xudGI/uMYTjwIwAGbtPAUCaKZCj57uivL08UtguOJLQSHWpZUaSPm++NH9lxp4uD3rfg+QWAW
+        g5x0rZWe6elXpzOnBcD7ZhjlFmLIXbH0vjFWTZ/h+H8JmCNv0XbGrLyJjpArkWzLUVu+6K/twck5OQOttUBZJyR8yAWLzgkLK7mg
+        X+EJgEakYKEB+rD7p+xKW61blIpNUSvMtt3sjYZavR/OBF6HCNbzkjC8ubuy1XCCmzhRXahOCHeqg0pab0PE2z70KElwXzn+032k
+        eBEl4iBNb6s+xtxP/9PPyN/VjhidzTANA5RdI/T1kNqlohR4FNoo6LCRmZFab7fKmfbRmgOxRm4mMg9N2jATwEL37ac8owCAK8m6
+        sBdDChVGtebQXuMd1GWOtn3+dfxJ8dk6kafELfVkD3WGp+eJOW1R+a3QDX26XYcmOwu6FZ/fRWoO1nMQ8TxBGwK91/iDxyY9PLz6
+        Ve1NpIBnc09L5PzSE6qzhEGDBGINAxWREH/QF/5TzH5Yac409Rqql0PlTSl9e16Y41yz7twNoD0qeHJo4nO22J5we728y2/z3xJa
+        oC2R0kpO7lI02vlapeIM95awNR6xV3w8mDRIcsX6+YHDgOInX0bsupEyFVn32ddWT+o9M3853k+2de/9b+dLBk6CcBp9HyLEUcYT
+        x7fBOJjn6b32rZS8qPcttgOkCTBxilyD6mfWPAikXahgzwdCvdwwFfWeg6pwYDmIJJHwFVbyrUf9+5ei8NcgKRBvNPR/ICuMmYPu
+        8UvCJvxLrkmndOBtGNa3LCatspL2nYtVN9gZfmyvW0nX0MgdciG1dv6+TZf0IntwphWt6N/DdcKSoXHlTIpEnC2bSm7fFJFA3zVi
+        jptIn4R1kjF5DstuCzO0GgSp1STZTwzBF4M0rYELRWRxbXZcPA82QcFfmsthsUPCSaHKz9t49neAqJBO1pEpD2ViV2zm5ILwsjc7
+        Wnv50ELDDqX/IVvVLKj3qwH8mz80t4rWaq80g3WRa0dbKryoMhuDSru5ElofVxWN+WiQVeYqpbPQN9NGDDHrG0Me2kroAZeNmzAp
+        DV/ZwFhtL6rwHpmHZw8uX83fJ+5KEvB2CVeXASqQQDdPhCe4sGlb7YucNY0LswzL6JXvGrDNEoEnikwS5fjILlU5Xf5q6L8wC4Dq
+        DU5h9W1FcF0SVpBieSlTm5Wx/EoTdB7/bi5Zvgq68rNdIKZY2m0K7f7ce/XKl3yHdY7EHgOhE/NX9b5yYZ8KR6+u1BI53dNYbWdN
+        u1UhTCVP96B5b6l6vMwmEZTGXZrIoe4Moo1ad89KwJBzodKv+3gXWa38bJ/msV6Fm7FwCN1ezHQKNv4XcwABiZHFtdkH74u8d9rL
+        oSo0goyAaXwUGsbvkNU8tWdnGLO5QZdQg6mXbMCiPHb1py0Qxd4ZXXTvJf9xnl7viUQbXWldc0AyxdMGYzjIWbK44sPxy8kTT09p
+        tmVERsa+E8hhfvdsqKNEtN5orUSWZVy+J9XKPhAKfQKwIqhQMLBrd3qo3uVyJBSLLFNvCDugTfyob58hSEhFUvLhCxb3xQPaW/S3
+        xGcvNpbnSXp3qx/8PWaDS8z/YF/q4rnyO3X164xYOZj+yqJDHe0b60Z+zQmbS3bRZalnQz0WWRcTFzd+QzooKSYMrEeCntD19Fr+
+        aVBp/pIoaBFrrVbWFHeapYZDt9uXUgVCkgdZ93PQ+Q0Iq/enh0eSqLR1pXikoU7OYgBMMzPlH+G/BplrPt2rRWHiRa/wtOgDpcAU
+        lNmADbKj4NxSUxqPwF/siim+eBPMVqABbSvRFde1gGdJjwRKKKudpUGO3G7tom+YekP7C1arq8gSog/v2AdgzzdFZc95Voaw0/HK
+        9+BsA1/xds1k+dUTYUNE1lb6rml7CDiQ2suVbIYcDK7fqRS78KG3S8RKntK9kpEyuxDKOncBCzNGNAou56+/TW048lWOHcRsImDO
+        RTkbEgW24Gg/vSaD/wnHvRwk3sXXGF9z33zqbGzfFtMWX3Irjij4z5o1Bu7VZNhcwpBJc8XozO6NTc9QyhfDKCxHQiV8Al1Gjpjl
+        eKFb74sxzzPkh/+HmsnGq+cH/2djZmOmRkzrFr3uUfB7QcUVnRVhUQvFQbUzA7anyZEKQSF5Ww0kTwsXgiXPL8Wr+Q4HeCW7v++I
+        OeqtnEAqp7BfYfVKTOgQBSLX9Uo0sLefLvqZOSHVHfLIgmpsiBc7YDFtkg4Q/uEbBLWt3Je+lSLV9iSOsctRXpr8DRLFbRzXzXTk
+        2X/8DI8xSp5L7Y9TgkJ4LVWFIRA5Z5F9kcCu5GQ++yR8r7nGGf6FWh8hyzrPThi9rvo3+B7hA2aikRb4eBDrwhVDobzIKjaihNNl
+        pEXoYoNYapk+ZhmpjwjWzD+Qrx7FnBtunXncmYvDW7bjKQphJYBAxwvfiadGCdqdtIiSNSiX1ivkhAzUCmbFSjbmDtksHmuzglDA
+        +KFMY+n+EazgSw+34zGCneLRnczBtaPHEMyY+3RgY+E076DymHoffbYeAAXKRWV3KWWhAAG8EoCgBABu7TDkscRn+wIAAAAABFla
+    """,
+    "state.end": """
+        /Td6WFoAAATm1rRGAgAhARYAAAB0L+WjAQAZCjgyODQ2NzgyOSA2MTQyIDIyIDIgMzUwMwoAAACbwPMDZeGuJgABMhogGJQwH7bz
+        fQEAAAAABFla
+    """,
+}
+
 
 def send(request):
     client.sendall(request.encode() + b"\n")
@@ -58,18 +104,27 @@ def listing(request):
     return [replies.readline().rstrip("\n") for _ in range(int(send(request).split()[1]))]
 
 
-os.mkdir("data", 0o700)
-for name, packed in OLD_FILES.items():
-    with open(f"data/{name}", "wb") as file:
-        file.write(lzma.decompress(base64.b64decode(packed)))
+@contextlib.contextmanager
+def server_on(folder, files):
+    global client, replies
+    os.mkdir(folder, 0o700)
+    for name, packed in files.items():
+        with open(f"{folder}/{name}", "wb") as file:
+            file.write(lzma.decompress(base64.b64decode(packed)))
 
-command = [os.environ["PROGRAM"], "--port", str(PORT), "--speed", "1000"]
-server = subprocess.Popen(command, stdout=subprocess.PIPE)
-try:
-    assert server.stdout.readline().startswith(b"listening"), "the server didn't start"
-    client = socket.create_connection(("127.0.0.1", PORT), timeout=60)
-    replies = client.makefile()
+    command = [os.environ["PROGRAM"], "--port", str(PORT), "--speed", "1000", "--data", folder]
+    server = subprocess.Popen(command, stdout=subprocess.PIPE)
+    try:
+        assert server.stdout.readline().startswith(b"listening"), "the server didn't start"
+        client = socket.create_connection(("127.0.0.1", PORT), timeout=60)
+        replies = client.makefile()
+        yield
+    finally:
+        server.kill()
+        server.wait()
 
+
+with server_on("before-thickness", BEFORE_THICKNESS):
     assert listing("RECIPES") == ["every", "single", "three"]
     assert listing("RECIPE every") == ["tio2 450 rise 12.0000", "tio2 450 fall 12.0000", "mgf2 550 hand"]
     assert listing("LAYERS 1") == ["1 99.940 0.2141 signal mgf2 550 min"]
@@ -79,5 +134,13 @@ try:
     assert first == "1 100.061 1.2540 signal mgf2 550 min"
     assert [line.split(" ", 3)[3] for line in rest] == ["signal mgf2 550 max", "signal mgf2 550 min"]
     assert all(99 < float(line.split()[1]) < 100.5 for line in rest), rest
-finally:
-    server.kill()
+
+with server_on("before-swap", BEFORE_SWAP):
+    assert listing("LAYERS 1") == ["1 100.055 3.7282 signal mgf2 380 rise 3.7184 for 100.000"]
+    assert send("STATUS").endswith(" glass=crown layers=1 recipe=low done=1/2 run=stuck:unreachable")
+
+    assert send("SWAP flint") == "OK" and send("RESUME") == "OK"
+    assert send("WAIT").endswith(" glass=crown test=flint layers=2")
+    first, second = listing("LAYERS")
+    assert first == "1 5.010 6.5055 signal tio2 380 rise 6.4975 for 5.000"
+    assert second.endswith(" signal mgf2 550 fall 0.5000 on flint"), second
