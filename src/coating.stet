@@ -39,6 +39,9 @@ pub type Coating {
   // **Order.** Nothing that has been deposited is ever moved, thinned or lost.
   claim every method { @builds_on(old self) }
 
+  // **Swaps.** A fresh test glass goes to the next layer that begins, and nothing else brings one.
+  claim every method except [swap] { @has_no_swap_since(old self) }
+
 pub Coating is store.Row
 
 pub fn Coating.new(glass: Glass) -> Coating { Coating { glass } }
@@ -102,6 +105,14 @@ pub fn Coating.last_swap(self) -> Glass? {
 // The test glass that the unfinished layer is watched on, or else that the next one will be, with
 // the finished layers that are on it.
 fn Coating.beneath(self) -> Stack {
+  // **Swaps.** It has the layers since the last one that was begun on a fresh glass, and no others.
+  claim 0 <= result.films.size <= @layers.size
+  claim @is_first_on(result.glass, @layers.size - result.films.size)
+  claim every at, film in result.films {
+    layer = @layers[@layers.size - result.films.size + at]
+    film == Film { material: layer.step.material, thickness: layer.thickness }
+  }
+
   fresh_glass = if @unfinished is some(top) { top.fresh_glass } else { @next_glass }
   if fresh_glass is some(glass) { return Stack { glass, films: [] } }
 
@@ -288,6 +299,7 @@ fn Coating.finish(edit self, ending: Ending) {
 // and has ended if and only if its new reading met the cutoff or it got to 5,000 nm.
 pub spec fn Coating.has_grown_from(self, earlier: Coating) -> Bool {
   was = earlier.unfinished else return false
+  if not @has_no_swap_since(earlier) { return false }
   if @layers == earlier.layers {
     top = @unfinished else return false
     signal = top.monitor.latest
@@ -315,12 +327,43 @@ pub spec fn Coating.is_ended_by_hand(self, earlier: Coating) -> Bool {
     and layer.signal == was.monitor.latest
     and layer.ending is :hand
     and @unfinished is none
+    and @has_no_swap_since(earlier)
 }
 
 // Whether all that `earlier` had is exactly as it was, including what the monitor had seen.
 pub spec fn Coating.is_untouched_since(self, earlier: Coating) -> Bool {
   @layers == earlier.layers
     and (@unfinished == earlier.unfinished or (earlier.unfinished is none and @has_just_begun()))
+    and @has_no_swap_since(earlier)
+}
+
+// Whether the next layer's test glass is as it was, unless that layer has now been begun on it.
+spec fn Coating.has_no_swap_since(self, earlier: Coating) -> Bool {
+  if @layers_begun() == earlier.layers_begun() { return @next_glass == earlier.next_glass }
+  @layers_begun() == earlier.layers_begun() + 1
+    and @unfinished is some(top)
+    and top.fresh_glass == earlier.next_glass
+    and @next_glass is none
+}
+
+spec fn Coating.layers_begun(self) -> Int {
+  @layers.size + (if @unfinished is none { 0 } else { 1 })
+}
+
+// Whether the unfinished layer, or else the next one, is on a test glass of this kind whose first
+// layer is at `first`.
+spec fn Coating.is_first_on(self, glass: Glass, first: Int) -> Bool {
+  (every later in first + 1..=@layers.size { @fresh_glass_at(later) is none })
+    and match @fresh_glass_at(first) {
+      some(fresh) => glass == fresh
+      none => first == 0 and glass == @glass
+    }
+}
+
+// Just past the finished layers is the unfinished one, or else the next.
+spec fn Coating.fresh_glass_at(self, at: Int) -> Glass? {
+  if @layers.get(at) is some(layer) { return layer.fresh_glass }
+  if @unfinished is some(top) { top.fresh_glass } else { @next_glass }
 }
 
 // Whether the unfinished layer has no thickness yet, and its monitor has seen only what's beneath.

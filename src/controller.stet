@@ -173,6 +173,7 @@ pub fn Controller.operate(edit self, control: Control) {
       and bare.glass == glass
       and bare.layers.is_empty()
       and bare.unfinished is none
+      and bare.next_glass is none
   }
 
   claim if succeeds and control is :open(step) {
@@ -198,6 +199,11 @@ pub fn Controller.operate(edit self, control: Control) {
 
   claim if control is :end and not (old self).is_running() {
     succeeds == (old @chamber.coating?.unfinished is not none)
+  }
+
+  // SWAP then needs only lenses, at any pressure or temperature and with any layer or run.
+  claim if control is :swap(_) and not (old self).is_running() {
+    succeeds == (old @chamber.coating is not none)
   }
 
   // With room on the lenses and everything ready, a layer is refused only for its cutoff.

@@ -22,8 +22,18 @@ pub fn Trial.outcome(self) -> Coating {
       }
   }
 
+  // A fresh test glass goes to the first step, and the rest stay on that glass.
+  claim if succeeds {
+    every at in 0..@recipe.steps.size {
+      result.layers[@lenses.layers.size + at].fresh_glass
+        == if at == 0 { @lenses.next_glass } else { none }
+    }
+  }
+
   var lenses = copy @lenses
   for at, instruction in @recipe.steps {
+    invariant lenses.next_glass == if at == 0 { @lenses.next_glass } else { none }
+
     if instruction is :by_signal(step) and step.cutoff is :hand {
       fail Obstacle { step_number: at + 1, reason: :hand }
     }
