@@ -48,6 +48,7 @@ The last review didn't cover these. All were on the built server, and none showe
 - **Limits.** With 1,000 recipes of 100 steps and 10,000 batches, a 100-layer run finished, and its `UNLOAD` was `ERR full` and kept the lenses. After a `DELETE` and a restart, it got a new number. The server used under 10 MB, and 19 MB with 900 connections.
 - **A failing disk.** With writes refused partway through a layer, the chamber stood still and commands got `ERR down`. It went on by itself once writes worked, and laid 700.027 nm for 700.
 - **Stops while busy.** 120 kills and stops, with five clients making 1.7 million saves, lost no confirmed recipe or batch. A stop during `WAIT` didn't run the `END` behind it.
+- **Real time.** At speed 1, `WAIT` and `WATCH` lasted through 63 minutes of coating, with the sending side open or closed, and 5,000 commands behind a `WAIT` all ran afterward. A silent connection was closed after an hour, and an unfinished line after a minute.
 - **The rest.** A client that read 400,000 lines ten seconds late got them all. Bad options, a port in use and README.md's examples did as they should.
 
 ### For the owner to decide
