@@ -686,6 +686,74 @@ test "a trial shows that a turn under 0.01% away is skipped" {
   expect listed.map(word => word?.to_float()?.round()) == [100.0, 205.0]
 }
 
+// ## Marginal steps
+
+test "a trial refuses a step that a run might lay far from where it shows, or stick at" {
+  cases: List<(Text, Text, Int)> = [
+    ("mgf2 520 max, tio2 500 min", "silica", 2),
+    ("mgf2 520 max, tio2 500 max after 1", "silica", 2),
+    ("mgf2 thickness 188.65, tio2 500 min", "silica", 2),
+    ("tio2 550 min, sio2 550 min", "silica", 2),
+    ("mgf2 520 max, tio2 500 min, mgf2 550 hand", "silica", 2),
+    ("al2o3 500 max, zro2 500 max, sio2 500 max, tio2 500 min", "silica", 4),
+    ("tio2 510 max, zro2 620 max, sio2 640 max", "crown", 3),
+  ]
+
+  (steps, glass, number) = each(cases)
+  var state = State.new()
+  send_all(edit state, ["RECIPE a {steps}"])
+  for report in ["LAYERS", "CURVE"] {
+    reply = send(edit state, "TRY {report} a {glass}")
+    expect reply.starts_with("ERR marginal step {number} ") and reply.lines().size == 1
+    expect reply.contains("another wavelength") and reply.contains("by thickness")
+  }
+}
+
+test "a trial with no marginal step lists its layers, or gives its other obstacle" {
+  cases: List<(Text, Text, Text)> = [
+    ("mgf2 520 max, tio2 520 min", "silica", "188.640 109.925"),
+    ("mgf2 520 max, tio2 thickness 105.6", "silica", "188.640 105.600"),
+    ("mgf2 550 min, mgf2 560 min", "crown", "100.080 204.880"),
+    ("al2o3 510 max, zro2 510 min, mgf2 510 min", "crown", "78.270 123.840 92.560"),
+  ]
+
+  (steps, glass, thicknesses) = each(cases)
+  var state = State.new()
+  pairs = List.filled(15, "tio2 550 max, sio2 550 min").join(",")
+  send_all(edit state, ["RECIPE a {steps}", "RECIPE mirror {pairs}"])
+  listed = send(edit state, "TRY LAYERS a {glass}").lines()[1..]
+  expect listed.map(line => line.words().list()[1]).join(" ") == thicknesses
+  expect send(edit state, "TRY LAYERS mirror crown").starts_with("ERR flat step 20 ")
+}
+
+test "a recipe's first step is never marginal, and RUN and OPEN accept one that is" {
+  var state = State.new()
+  send_all(edit state, ["RECIPE base mgf2 520 max", "RECIPE top tio2 500 min"])
+  send_all(edit state, ["RECIPE both mgf2 520 max, tio2 500 min"])
+  send_all(edit state, ["LOAD silica", "RUN base", "WAIT"])
+  expect send(edit state, "TRY LAYERS top").starts_with("OK 2\n")
+
+  send_all(edit state, ["UNLOAD", "LOAD silica"])
+  expect send(edit state, "TRY LAYERS both").starts_with("ERR marginal step 2 ")
+  if each(true, false) {
+    send_all(edit state, ["RUN both", "WAIT"])
+  } else {
+    send_all(edit state, ["PUMP", "WAIT", "HEAT mgf2", "HEAT tio2", "WAIT"])
+    send_all(edit state, ["OPEN mgf2 520 max", "WAIT", "OPEN tio2 500 min", "WAIT"])
+  }
+
+  expect endings(edit state) == ["signal mgf2 520 max", "signal tio2 500 min"]
+}
+
+test "a step is marginal on the test glass, whatever the lenses are and have" {
+  var state = ready_state()
+  send_all(edit state, ["OPEN mgf2 550 min", "WAIT", "RECIPE a mgf2 520 max, tio2 500 min"])
+  send_all(edit state, ["SWAP silica"])
+  expect send(edit state, "TRY LAYERS a").starts_with("ERR marginal step 2 ")
+  send_all(edit state, ["SWAP flint"])
+  expect send(edit state, "TRY LAYERS a").starts_with("OK 3\n")
+}
+
 // ## A fresh test glass
 
 // The words of one line of a listing, where the first line after the count is number 1.
