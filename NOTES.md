@@ -14,7 +14,8 @@
 8. A layer that I asked for by thickness comes out within 0.2 nm of it, whatever lies beneath and however it's interrupted, unless I `END` it myself.
 9. Trying a recipe changes nothing in the chamber or in the records.
 10. A layer that begins after a swap is watched on the fresh test glass, with only the layers that were begun on that glass.
-11. If I never swap, every answer is as it was before there was `SWAP`.
+11. If I never swap, every answer is as it was before there was `SWAP`, except that a trial refuses a marginal step.
+12. A trial never passes a marginal step, and one with no marginal step answers exactly as before.
 
 The first seven hold for steps with `after` and steps by thickness too, and a swap breaks none of them.
 
@@ -40,7 +41,7 @@ The first seven hold for steps with `after` and steps by thickness too, and a sw
 - So a recipe's `hand` step takes `CLOSE`, `END` and `RESUME`. Left alone, that layer grows to 5,000 nm, and the run goes on.
 - `ABORT` closes the shutter, and leaves the pump, the sources and an unfinished layer as they are.
 - Saving a recipe replaces any of that name. A run keeps the one that it started with, and adds to any layers that are already there.
-- A trial is the run that the chamber would make at exactly the usual rates, from the recipe, the lenses and the test glass as they were when it was asked for. A real run's rate wanders, so its layers and its picks differ a little, and a step that's on the edge of being refused can go either way.
+- A trial is the run that the chamber would make at exactly the usual rates, from the recipe, the lenses and the test glass as they were when it was asked for. A real run's rate wanders, so its layers and its picks differ a little. Rarely, though no step is marginal, a layer differs by a whole swing or the run sticks.
 - Any trial answers within five seconds, and holds up neither the chamber nor other clients.
 - Lenses can't be unloaded with a layer unfinished.
 - The chamber's time also stands still while its disk is failing. A save that takes over a tenth of a second slows it down, and the lost time is never made up.

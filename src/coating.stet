@@ -267,6 +267,21 @@ pub fn Coating.grow_to_end(edit self) {
   }
 }
 
+// How thick the last of these layers would come out at the usual rate, were the one beneath it
+// thicker by `error`. Returns none if its step would then be refused. This is for trials too.
+pub fn thickness_with_error(glass: Glass, layers: [Layer], error: Nanometers) -> Thickness? {
+  require 2 <= layers.size <= max_layers
+
+  at = layers.size - 1
+  var beneath: List<Layer> = copy layers[..at]
+  beneath[at - 1].thickness = (beneath[at - 1].thickness + error).clamp(0, max_thickness)
+
+  var coating = Coating { glass, layers: beneath, next_glass: layers[at].fresh_glass }
+  coating.begin_layer(:by_signal(layers[at].step)) catch _ { return none }
+  coating.grow_to_end()
+  coating.layers[at].thickness
+}
+
 pub fn Coating.end_layer(edit self) {
   claim fails == (old @unfinished is none)
   claim @unfinished is none

@@ -30,4 +30,5 @@ pub table Refusal | explanation: Str {
   stuck           | "a recipe is stuck at a step that can't be cut off, so ABORT it"
   bad_thickness   | "a thickness is from 5 to 1000 nm, with at most three decimal places"
   hand            | "a layer that's ended by hand can't be foreseen"
+  marginal        | "a run may not lay it as a trial does, so use another wavelength or a step by thickness"
 }

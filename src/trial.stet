@@ -1,8 +1,14 @@
 // Works out what a recipe would lay, with every material at exactly its usual rate. It works on its
 // own copy of the lenses, and never sees the chamber.
-import ./coating { Coating }
-import ./recipes { Recipe }
+import ./coating { Coating, Layer }
+import ./materials { Glass }
+import ./recipes { Recipe, max_layers }
 import ./refusal { Refusal }
+import ./units { Nanometers }
+
+// A step is marginal if this error in the layer beneath would change its own by more than this.
+const error_beneath: Nanometers = 0.2
+const max_difference: Nanometers = 10
 
 pub data Trial { lenses: Coating, recipe: Recipe }
 
@@ -40,7 +46,25 @@ pub fn Trial.outcome(self) -> Coating {
 
     lenses.begin_layer(instruction) catch reason { fail Obstacle { step_number: at + 1, reason } }
     lenses.grow_to_end()
+
+    // A run starts from the very layers that the trial does, and picks a step by thickness afresh.
+    if at > 0 and instruction is :by_signal(_) and is_marginal(lenses.glass, lenses.layers) {
+      fail Obstacle { step_number: at + 1, reason: :marginal }
+    }
   }
 
   lenses
+}
+
+// Whether the last of these layers hangs on just where the one beneath it ended.
+fn is_marginal(glass: Glass, layers: [Layer]) -> Bool {
+  require 2 <= layers.size <= max_layers
+
+  tried = layers[layers.size - 1].thickness
+  for error in [error_beneath, -error_beneath] {
+    thickness = coating.thickness_with_error(glass, layers, error) else return true
+    if (thickness - tried).abs() > max_difference { return true }
+  }
+
+  false
 }

@@ -80,12 +80,7 @@ fn check_trial(glass: Glass, test_glass: Glass?, recipe: Recipe) {
 
   (trial, real) = (Trial { lenses, recipe }, controller.chamber.loaded())
   if first_marginal(test_glass else glass, real) is some(step_number) {
-    _ = trial.outcome() catch obstacle {
-      expect obstacle.step_number == step_number and obstacle.reason.name == "marginal"
-      return
-    }
-
-    panic("step {step_number} is marginal, and the trial passed it")
+    expect trial.outcome() fails Obstacle { step_number, reason: :marginal }
   } else if controller.run?.progress is some(:stuck(reason)) {
     expect trial.outcome() fails Obstacle { step_number: real.layers.size + 1, reason }
   } else {
