@@ -30,16 +30,25 @@ fn send_until_ok(connection: Str, request: Str) -> List<Text> {
   reply.bytes().utf8_lossy().lines().map(line => "{line}")
 }
 
-// Sends the requests on a new connection and then closes its sending side, as `echo … | nc -N`
-// does. Returns all that the server sends before it closes.
-fn send_and_half_close(requests: Str) -> Text {
+fn connect_and_send(requests: Str) -> net.Conn {
   :ok(socket) = Net.connect("127.0.0.1", 8090) else panic("the server is listening")
   expect Net.write(socket, "{requests}\n") is :sent
-  Net.shutdown(socket)
+  socket
+}
 
+// Returns all that the server sends before it closes.
+fn read_to_end(socket: net.Conn) -> Text {
   var reply = List<u8>()
   while Net.read(socket, edit reply, 4_096) is :ok(_) {}
   reply.utf8_lossy()
+}
+
+// Sends the requests on a new connection and then closes its sending side, as `echo … | nc -N`
+// does. Returns all of the replies.
+fn send_and_half_close(requests: Str) -> Text {
+  socket = connect_and_send(requests)
+  Net.shutdown(socket)
+  read_to_end(socket)
 }
 
 fn send_all(requests: [Str]) {
@@ -197,6 +206,24 @@ test "QUIT closes the connection, and the chamber carries on" {
     reply = write_bytes("engineer", "PUMP\nQUIT\nVENT\n", 1s)
     expect reply.bytes() == "OK\nOK\n" and reply.is_closed()
     expect send("visitor", "WAIT").contains("vacuum=good")
+  })
+}
+
+// ## Clients that quit
+// test/left_behind.py has those that quit during a WAIT.
+
+test "an END behind a WAIT runs if its client has only closed its sending side" {
+  with_server(() => {
+    send_all(["LOAD crown", "PUMP", "WAIT", "HEAT tio2", "WAIT", "OPEN tio2 thickness 1000"])
+    script = connect_and_send("WAIT\nEND")
+    wait(200ms)
+    Net.shutdown(script)
+    wait(1s)
+
+    send_all(["CLOSE"])
+    [status, "OK"] = read_to_end(script).lines()[..] else panic("there are two replies")
+    expect status.starts_with("OK valve=pumping ") and status.contains(" shutter=closed ")
+    expect layers("engineer")[0].1 == "hand"
   })
 }
 
