@@ -227,6 +227,38 @@ test "an END behind a WAIT runs if its client has only closed its sending side" 
   })
 }
 
+test "a client that quits after its WAIT has ended takes the rest of its lines with it" {
+  with_server(() => {
+    send_all(["RECIPE a mgf2 550 min", "PUMP"])
+    script = connect_and_send("WAIT\nRECIPE b tio2 550 max\n{each("", "WAIT\n")}DELETE RECIPE a")
+    if each(true, false) { Net.shutdown(script) }
+    wait(1s)
+
+    // This ends the WAIT, and the client quits while its next line is being saved.
+    set_disk_fault(:slow(2s))
+    send_all(["SEAL"])
+    Net.close(script)
+    wait(1m)
+    expect send("engineer", "RECIPES") == "OK 2\na\nb"
+  })
+}
+
+test "lines that aren't behind a WAIT still run after their client has quit" {
+  with_server(() => {
+    send_all(["RECIPE a mgf2 550 min", "PUMP"])
+    script = connect_and_send(each("STATUS", "WAIT"))
+    var reply = List<u8>()
+    expect Net.read(script, edit reply, 4_096) is :ok(_)
+
+    set_disk_fault(:slow(2s))
+    expect Net.write(script, "RECIPE b tio2 550 max\nDELETE RECIPE a\n") is :sent
+    wait(1s)
+    net.reset(script)
+    wait(1m)
+    expect send("engineer", "RECIPES") == "OK 1\nb"
+  })
+}
+
 // ## The clock
 
 // Returns the rates that a new server shows as it lays its first layer.
