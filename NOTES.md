@@ -16,6 +16,7 @@
 10. A layer that begins after a swap is watched on the fresh test glass, with only the layers that were begun on that glass.
 11. If I never swap, every answer is as it was before there was `SWAP`, except that a trial refuses a marginal step.
 12. A trial never passes a marginal step, and one with no marginal step answers exactly as before.
+13. Once my client has quit, nothing that it left behind a `WAIT` touches the chamber or the records.
 
 The first seven hold for steps with `after` and steps by thickness too, and a swap breaks none of them.
 
@@ -48,4 +49,5 @@ The first seven hold for steps with `after` and steps by thickness too, and a sw
 - A coating has at most 100 layers, and a line 4,096 bytes. There's room for 1,000 recipes and 10,000 batches, and nothing is removed to make more. A batch's number is never used again.
 - A connection that's silent for an hour between requests is closed, and so is one that takes over a minute to finish a line.
 - A command whose connection breaks while it's being saved still takes effect, and shows only once the save is done.
-- A client that quits during `WAIT` or `WATCH` is dropped within about two minutes, because until then it looks like one that has only closed its sending side. The commands that it sent after that one run only if the wait ends before it's dropped. So an `END` that was left behind can end a layer that someone else has just paused.
+- A client that quits during `WAIT` or `WATCH` is dropped within about two minutes, because until then it looks like one that has only closed its sending side.
+- A line is behind a `WAIT` if it was sent before that `WAIT`, or another line behind it, was answered. Other lines that have arrived may still run after their client has quit.

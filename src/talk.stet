@@ -3,6 +3,7 @@
 import cores
 import error
 import net
+import tasks
 import server/listener
 import server/rules
 import server/saved_state
@@ -12,7 +13,8 @@ import ./refusal { Refusal }
 import ./replies
 import ./state { database }
 
-const max_line_size = 4_096  // The longest recipe fits.
+const max_line_size = 4_096    // The longest recipe fits.
+const max_reset_delay = 250ms  // On the loopback address, a reset usually comes at once.
 
 pub const options: listener.Options = listener.Options {
   idle_timeout: 1h,
@@ -21,12 +23,14 @@ pub const options: listener.Options = listener.Options {
 }
 
 pub fn handle_connection(edit connection: listener.Connection) {
+  // When the latest WAIT ended, for as long as there are lines that were left behind it.
+  var wait_ended: MonotonicTime? = none
   loop {
     connection.mark_idle()  // A shutdown doesn't wait for a connection that is between requests.
     line = connection.read_line(max_line_size)
     if line.trim().is_empty() { continue }
 
-    reply = respond(edit connection, line) catch e {
+    reply = respond(edit connection, line, edit wait_ended) catch e {
       match e {
         // The client may be speaking another protocol, so its later lines mustn't run as commands.
         Refusal(:unknown) => return connection.send("{replies.refused(:unknown)}\n")
@@ -40,23 +44,59 @@ pub fn handle_connection(edit connection: listener.Connection) {
     }
 
     text = reply else return connection.send("OK\n")
+    if connection.buffered_size() == 0 and Net.peek(connection.socket) is :quiet {
+      wait_ended = none
+    }
+
     connection.send("{text}\n")
   }
 }
 
+// Fails if the client has quit. That looks like closing its sending side until it's sent a reply,
+// which its system answers with a reset in place of an acknowledgment. An acknowledgment can be
+// slow to come, so one deadline serves for all of the lines behind a WAIT.
+fn check_client(edit connection: listener.Connection, deadline: MonotonicTime) {
+  connection.flush()
+  loop {
+    is_acknowledged = Net.unacked_bytes(connection.socket) == 0
+    match Net.peek(connection.socket) {
+      :broken => fail listener.EndReason.aborted
+      :quiet => return  // It hasn't closed anything.
+      :has_input => if is_acknowledged or Clock.monotonic() >= deadline { return }
+    }
+
+    if tasks.sleep(1ms) is not :woke { fail listener.EndReason.draining }
+  }
+}
+
 // Returns none if the client has finished.
-fn respond(edit connection: listener.Connection, line: [u8]) -> Text? {
+fn respond(
+  edit connection: listener.Connection,
+  line: [u8],
+  edit wait_ended: MonotonicTime?,
+) -> Text? {
   // Only the command that the line spells is carried out.
   claim before commands.run(_, command) {
-    any protocol.parse(parsed) returned request { parsed == line and request == :command(command) }
+    any protocol.parse(parsed) returned spelled { parsed == line and spelled == :command(command) }
   }
 
-  match protocol.parse(line) {
+  request = protocol.parse(line)
+
+  // The other requests do nothing but reply, which a client that has quit never sees.
+  if request is :command(_) | :trial(_) and wait_ended is some(time) {
+    check_client(edit connection, time + max_reset_delay)
+  }
+
+  match request {
     :query(query) => commands.answer(database.state(), query)
-    :trial(request) => try_recipe(edit connection, request)
+    :trial(trial) => try_recipe(edit connection, trial)
     :command(command) =>
       database.change(rules.no_caller(), (state, _) => commands.run(edit state, command))
-    :wait => wait_until_settled(edit connection)
+    :wait => {
+      status = wait_until_settled(edit connection)
+      wait_ended = Clock.monotonic()
+      status
+    }
     :watch => watch(edit connection)
     :quit => none
   }
