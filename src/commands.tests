@@ -926,6 +926,24 @@ test "after a swap, a stuck run waits for RESUME, and may then stick again" {
   expect field(state, "run") == "stuck:unreachable" and send(edit state, "LAYERS") == "OK 0"
 }
 
+// Returns the commands that the line's refusal advises, in order, or none if it's accepted.
+fn advice_for(state: State, line: Str) -> List<Text>? {
+  var draft = copy state
+  _ = respond(edit draft, line) catch reason {
+    words = reason.explanation.words().map(word => "{word.trim_suffix(",")}")
+    return words.filter(word => word.size > 1 and word.bytes.all(c => c is 'A'..='Z'))
+  }
+
+  none
+}
+
+test "a stuck run's refusal offers SWAP and RESUME, as well as ABORT" {
+  var state = State.new()
+  send_all(edit state, [low, "LOAD crown", "RUN low", "WAIT"])
+  expect send(edit state, "UNLOAD") == "ERR stuck"
+  expect advice_for(state, "UNLOAD") is some(advised) and advised == ["SWAP", "RESUME", "ABORT"]
+}
+
 // ## An engineer who does things at random
 
 type Used = mgf2 | tio2
