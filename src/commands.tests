@@ -944,6 +944,36 @@ test "a stuck run's refusal offers SWAP and RESUME, as well as ABORT" {
   expect advice_for(state, "UNLOAD") is some(advised) and advised == ["SWAP", "RESUME", "ABORT"]
 }
 
+test "when a run is in the way, the refusal names every command that would move the run on" {
+  var state = ready_state()
+  send_all(edit state, [low, "RECIPE good mgf2 550 hand", each("RUN good", "RUN low")])
+  pass(edit state, 10)
+  send_all(edit state, each([["STATUS"][..], ["CLOSE"], ["CLOSE", "SWAP flint"]]))
+
+  refused = each("OPEN mgf2 550 min", "RUN good", "UNLOAD", "TRY LAYERS good")
+  advised = advice_for(state, refused) else panic("the run is in the way")
+  for line in [
+    "PUMP",
+    "SEAL",
+    "VENT",
+    "HEAT tio2",
+    "COOL mgf2",
+    "LOAD flint",
+    "SWAP flint",
+    "OPEN mgf2 550 min",
+    "CLOSE",
+    "RESUME",
+    "END",
+    "RUN good",
+    "ABORT",
+    "UNLOAD",
+  ] {
+    var draft = copy state
+    _ = send(edit draft, line)
+    if field(draft, "run") != field(state, "run") { expect advised.has(line.cut(' ').0) }
+  }
+}
+
 // ## An engineer who does things at random
 
 type Used = mgf2 | tio2
