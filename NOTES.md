@@ -14,7 +14,7 @@
 8. A layer that I asked for by thickness comes out within 0.2 nm of it, whatever lies beneath and however it's interrupted, unless I `END` it myself.
 9. Trying a recipe changes nothing in the chamber or in the records.
 10. A layer that begins after a swap is watched on the fresh test glass, with only the layers that were begun on that glass.
-11. If I never swap, every answer is as it was before there was `SWAP`, except that a trial refuses a marginal step.
+11. If I never swap, every answer is as it was before there was `SWAP`, except that a trial refuses a marginal step, and `ERR stuck` offers `SWAP` and `RESUME`.
 12. A trial never passes a marginal step, and one with no marginal step answers exactly as before.
 13. Once my client has quit, nothing that it left behind a `WAIT` touches the chamber or the records.
 

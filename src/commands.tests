@@ -380,6 +380,17 @@ test "a recipe stops with its sources off at a step that couldn't be cut off" {
   expect send(edit state, "ABORT") == "ERR no_run"
 }
 
+// Returns the commands that the line's refusal advises, in order, or none if it's accepted.
+fn advice_for(state: State, line: Str) -> List<Text>? {
+  var draft = copy state
+  _ = respond(edit draft, line) catch reason {
+    words = reason.explanation.words().map(word => "{word.trim_suffix(",")}")
+    return words.filter(word => word.size > 1 and word.bytes.all(c => c is 'A'..='Z'))
+  }
+
+  none
+}
+
 test "each command that a refusal advises is accepted" {
   var state = ready_state()
   send_all(edit state, ["RECIPE good mgf2 550 hand", "RECIPE bad mgf2 550 rise 50"])
@@ -387,17 +398,21 @@ test "each command that a refusal advises is accepted" {
   pass(edit state, 10)
   if each(true, false) { send_all(edit state, ["CLOSE"]) }
 
-  var advice = ""
+  var advised = List<Text>()
   for line in ["OPEN mgf2 550 min", "RUN good", "UNLOAD", "LOAD flint", "VENT", "RESUME", "END"] {
-    var draft = copy state
-    _ = respond(edit draft, line) catch reason { advice.add(" {reason.explanation}") }
+    if advice_for(state, line) is some(commands) { advised.extend(commands) }
   }
 
-  advised = advice.words().filter(word => word.size > 1 and word.bytes.all(c => c is 'A'..='Z'))
   expect not advised.is_empty()
-  for command in advised {
+  for at, command in advised {
     var draft = copy state
-    expect send(edit draft, command) == "OK"
+
+    // The RESUME that's advised along with a swap comes after it.
+    if command == "RESUME" and advised.get(at - 1) == "SWAP" {
+      send_all(edit draft, ["SWAP flint"])
+    }
+
+    expect send(edit draft, if command == "SWAP" { "SWAP flint" } else { command }) == "OK"
   }
 }
 
@@ -924,17 +939,6 @@ test "after a swap, a stuck run waits for RESUME, and may then stick again" {
 
   send_all(edit state, ["RESUME", "WAIT"])
   expect field(state, "run") == "stuck:unreachable" and send(edit state, "LAYERS") == "OK 0"
-}
-
-// Returns the commands that the line's refusal advises, in order, or none if it's accepted.
-fn advice_for(state: State, line: Str) -> List<Text>? {
-  var draft = copy state
-  _ = respond(edit draft, line) catch reason {
-    words = reason.explanation.words().map(word => "{word.trim_suffix(",")}")
-    return words.filter(word => word.size > 1 and word.bytes.all(c => c is 'A'..='Z'))
-  }
-
-  none
 }
 
 test "a stuck run's refusal offers SWAP and RESUME, as well as ABORT" {

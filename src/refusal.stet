@@ -27,7 +27,7 @@ pub table Refusal | explanation: Str {
   no_run          | "no recipe has been started"
   missing         | "there's no such record"
   full            | "there's no room for another record, so DELETE one"
-  stuck           | "a recipe is stuck at a step that can't be cut off, so ABORT it"
+  stuck           | "a recipe is stuck at a step that can't be cut off, so SWAP the test glass and RESUME it, or ABORT it"
   bad_thickness   | "a thickness is from 5 to 1000 nm, with at most three decimal places"
   hand            | "a layer that's ended by hand can't be foreseen"
   marginal        | "a run may not lay it as a trial does, so use another wavelength or a step by thickness"
