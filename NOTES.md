@@ -43,7 +43,6 @@ The first seven hold for steps with `after` and steps by thickness too, and a sw
 - `ABORT` closes the shutter, and leaves the pump, the sources and an unfinished layer as they are.
 - Saving a recipe replaces any of that name. A run keeps the one that it started with, and adds to any layers that are already there.
 - A trial is the run that the chamber would make at exactly the usual rates, from the recipe, the lenses and the test glass as they were when it was asked for. A real run's rate wanders, so its layers and its picks differ a little. Rarely, though no step is marginal, a layer differs by a whole swing or the run sticks.
-- Any trial answers within five seconds, and holds up neither the chamber nor other clients.
 - Lenses can't be unloaded with a layer unfinished.
 - The chamber's time also stands still while its disk is failing. A save that takes over a tenth of a second slows it down, and the lost time is never made up.
 - A coating has at most 100 layers, and a line 4,096 bytes. There's room for 1,000 recipes and 10,000 batches, and nothing is removed to make more. A batch's number is never used again.

@@ -150,6 +150,29 @@ def longest_trials_hold_nobody_up():
     engineer.do(*(f"DELETE RECIPE {name}" for name in longest), "VENT", "WAIT")
 
 
+def flood_of_trials(count):
+    """Returns how many seconds it took to answer them all."""
+    engineer, triers = Client(), [Client() for _ in range(count)]
+    engineer.do("RECIPE t " + ",".join(["tio2 thickness 1000", "zro2 thickness 1000"] * 50))
+
+    began = time.monotonic()
+    for trier in triers:
+        trier.socket.sendall(b"TRY LAYERS t crown\n")
+
+    engineer.do("STATUS")
+    assert time.monotonic() - began < 1
+
+    # These WAITs end only if the chamber's time is passing.
+    engineer.do("PUMP", "WAIT", "VENT", "WAIT")
+    assert time.monotonic() - began < 3
+    for trier in triers:
+        assert trier.read() == "OK 100" and [trier.read() for _ in range(100)][-1].startswith("100 ")
+
+    seconds = time.monotonic() - began
+    engineer.do("DELETE RECIPE t")
+    return seconds
+
+
 def tables_fill_up():
     steps = ", ".join(["al2o3 780 rise 100.0000 after 20"] * 100)
     save = lambda names: Client().do(*(f"RECIPE {name:032} {steps}" for name in names))
@@ -193,6 +216,8 @@ try:
         curve_covers_every_material_and_an_unfinished_layer(glass)
     every_layer_can_have_a_fresh_test_glass()
     longest_trials_hold_nobody_up()
+    assert flood_of_trials(50) < 5
+    flood_of_trials(200)
     tables_fill_up()
     server.terminate()
     assert server.wait(10) == 0, "the server didn't stop cleanly"
