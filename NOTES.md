@@ -1,7 +1,7 @@
 # Notes
 
 ## Open questions
-- **What should `SWAP` do while a layer is unfinished?** The ticket doesn't say. That layer's cutoff, its pick and its count of turns belong to the glass that it began on, so taking that glass away would break rules 5 and 8. It was decided here that the swap is accepted, and that the fresh glass stays covered until the next layer begins. The unfinished layer is watched to its end on the old glass, so `STATUS` meanwhile has the fresh glass's `test=` and the old one's `signal=`. The other choice is to refuse the swap as `unfinished`.
+None.
 
 ## Rules that must always hold
 1. A shutter is open only under good vacuum.
@@ -35,6 +35,7 @@ The first seven hold for steps with `after` and steps by thickness too, and a sw
 - The server may pick a level that I couldn't type myself. On a very faint signal, it can be under 0.01% inside the swing, which is `unreachable` by hand. The layer is still held to 0.2 nm.
 - Anything after `thickness` but one number from 5 to 1000 is `bad_thickness`, so such a step takes no `after`.
 - `RUN` doesn't try a recipe first, so a run finds that a step is refused only when it gets there, with the earlier layers already on the lenses. It then turns the sources off, and shows `run=stuck:` and the reason until it's aborted or the test glass is swapped. Until then, `RESUME` is refused for that same reason, and `OPEN`, `RUN` and `UNLOAD` as `stuck`.
+- A swap under an unfinished layer is accepted, and takes effect at the next layer. Until then, `STATUS` has the fresh glass's `test=` and the old one's `signal=`.
 - A test glass that's swapped out before any layer was begun on it leaves no trace in `LAYERS`.
 - A source can be turned on only at 1 Pa or less, with the vent shut. Its shutter opens only at its working temperature, and turning it off closes the shutter.
 - Only one shutter is open at a time. One that closed because the vacuum was lost shows as `tripped`, and stays closed until `RESUME`.
