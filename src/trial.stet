@@ -36,6 +36,20 @@ pub fn Trial.outcome(self) -> Coating {
     }
   }
 
+  // No marginal step gets through.
+  claim if succeeds {
+    every at in 1..@recipe.steps.size {
+      if @recipe.steps[at] is :by_signal(_) {
+        not is_marginal(result.glass, result.layers[..@lenses.layers.size + at + 1])
+      }
+    }
+  }
+
+  // The first step is never called marginal, and nor is one by thickness.
+  claim if fails Obstacle { step_number, reason: :marginal } {
+    2 <= step_number <= @recipe.steps.size and @recipe.steps[step_number - 1] is :by_signal(_)
+  }
+
   var lenses = copy @lenses
   for at, instruction in @recipe.steps {
     invariant lenses.next_glass == if at == 0 { @lenses.next_glass } else { none }
