@@ -1,7 +1,10 @@
+import ./listings {
+  ListedLayer, curve_in, is_just_past_quarter_wave, layers_in, mean_reflectance, meets_design,
+}
 import ./materials { Glass }
 import ./optics { Film, Stack }
 import ./protocol
-import ./units { Nanometers }
+import ./units { Nanometers, Percent }
 
 // Handles a line as talk.stet does, but without a disk. A refusal is cut down to its name.
 fn send(edit state: State, line: Str) -> Text {
@@ -30,6 +33,13 @@ fn pass(edit state: State, ticks: Int) { state.advance(ticks, Random.below(1 << 
 fn field(state: State, name: Str) -> Text? {
   status = answer(state, :status) catch _ { panic("STATUS is never refused") }
   status.words().filter_map(word => word.strip_prefix("{name}=").map(value => "{value}")).first()
+}
+
+fn listed_layers(edit state: State) -> List<ListedLayer> { layers_in(send(edit state, "LAYERS")) }
+
+// Returns what ended each layer and its step, leaving out the numbers that vary.
+fn endings(edit state: State) -> List<Text> {
+  listed_layers(edit state).map(layer => "{layer.ending} {layer.step}")
 }
 
 // Crown lenses are under vacuum, and the mgf2 source is ready.
@@ -132,7 +142,7 @@ test "the rate wanders, and the layer still ends at a quarter wave" {
 
   expect rates.size > 10
   [layer] = state.coating(none).layers[..] else panic("there's one layer")
-  expect 99.715 < layer.thickness < 100.3
+  expect is_just_past_quarter_wave(layer.thickness)
   expect send(edit state, "LAYERS") == "OK 1\n1 {layer.thickness} 1.2540 signal mgf2 550 min"
 }
 
@@ -156,7 +166,7 @@ test "however a layer is interrupted, it resumes from the thickness that it had 
 
   send_all(edit state, ["WAIT"])
   [layer] = state.coating(none).layers[..] else panic("there's one layer")
-  expect 99.715 < layer.thickness < 100.3
+  expect is_just_past_quarter_wave(layer.thickness)
 }
 
 // A monitor that started afresh there would miss the turn, and go on to the next one.
@@ -167,7 +177,7 @@ test "a layer that's interrupted right at its turning point still ends there" {
 
   send_all(edit state, ["COOL mgf2", "WAIT", "HEAT mgf2", "WAIT", "RESUME", "WAIT"])
   [layer] = state.coating(none).layers[..] else panic("there's one layer")
-  expect 99.715 < layer.thickness < 100.3
+  expect is_just_past_quarter_wave(layer.thickness)
 }
 
 // The lenses are under vacuum, and these sources are ready.
@@ -296,11 +306,6 @@ test "lenses stay in the chamber until their last layer has been ended" {
 
 const broadband = "RECIPE broadband al2o3 510 max, zro2 510 min, mgf2 510 min"
 
-// Returns what ended each layer and its step, leaving out the numbers that vary.
-fn endings(edit state: State) -> List<Text> {
-  send(edit state, "LAYERS").lines()[1..].map(line => line.words().list()[3..].join(" "))
-}
-
 test "a recipe takes the lenses from air to air, and makes a broadband coating" {
   var state = State.new()
   send_all(edit state, [broadband, "LOAD crown", "RUN broadband"])
@@ -349,7 +354,7 @@ test "pausing or aborting a recipe leaves its layer unfinished, and the layer re
 
   send_all(edit state, ["RESUME", "WAIT"])
   expect endings(edit state) == ["signal mgf2 550 min"]
-  expect 99.715 < state.coating(none).layers[0].thickness < 100.3
+  expect is_just_past_quarter_wave(state.coating(none).layers[0].thickness)
 }
 
 test "a layer that nobody ends stops only at 5,000 nm, by hand or in a recipe" {
@@ -518,24 +523,6 @@ const ar4 =
 
 const ar4_design: List<Nanometers> = [12.5, 33, 115, 92]
 
-// Whether a reply to LAYERS lists just these thicknesses, each ended by its signal within 0.2 nm.
-fn meets_design(reply: Str, design: [Nanometers]) -> Bool {
-  lines = reply.lines()
-  lines[0] == "OK {design.size}" and every at, target in design {
-    words = lines[at + 1].words().list()
-    Nanometers.read(words[1]) is some(thickness)
-      and (thickness - target).abs() <= 0.2
-      and words[3] == "signal"
-      and lines[at + 1].ends_with(" for {target}")
-  }
-}
-
-// The mean of a reply to CURVE, from 420 to 680 nm.
-fn mean_reflectance(reply: Str) -> F64 {
-  percents = reply.lines()[5..32].map(line => line.cut(' ').1?.to_float() else panic("no curve"))
-  percents.sum() / 27.0
-}
-
 test "a recipe lists its steps by thickness among the others" {
   var state = State.new()
   send_all(edit state, [ar4, "RECIPE mixed ZrO2 Thickness 5, sio2 550 min, mgf2 thickness 1000"])
@@ -549,8 +536,8 @@ test "a design comes out at its thicknesses, whatever the glass" {
   glass = each("crown", "flint")
   send_all(edit state, [ar4, "LOAD {glass}", "RUN ar4", "WAIT"])
   curve = send(edit state, "UNLOAD")
-  expect meets_design(send(edit state, "LAYERS 1"), ar4_design)
-  if glass == "crown" { expect 0.36 < mean_reflectance(curve) < 0.40 }
+  expect meets_design(layers_in(send(edit state, "LAYERS 1")), ar4_design)
+  if glass == "crown" { expect 0.36 < mean_reflectance(curve_in(curve)) < 0.40 }
 }
 
 const mirror =
@@ -561,7 +548,7 @@ test "a mirror that's given by thickness runs to its end" {
   send_all(edit state, [mirror, "LOAD crown", "RUN mirror", "WAIT"])
   pair: List<Nanometers> = [58.5, 94.2]
   design = List.filled_by(40, at => pair[at % 2])
-  expect meets_design(send(edit state, "LAYERS"), design)
+  expect meets_design(listed_layers(edit state), design)
   expect state.coating(none).stack().reflectance(550) > 99.99
 }
 
@@ -579,7 +566,7 @@ test "a layer by thickness keeps its pick and its thickness, however it's interr
     pass(edit state, 300)
   }
 
-  expect meets_design(send(edit state, "LAYERS"), [700])
+  expect meets_design(listed_layers(edit state), [700])
   expect endings(edit state) == [unfinished.replace("unfinished", "signal")]
 }
 
@@ -602,7 +589,7 @@ test "a thickness that no wavelength can hold is refused as flat, and a run stic
   expect field(state, "run") == "stuck:flat" and not send(edit state, "STATUS").contains("=on:")
 
   send_all(edit state, ["ABORT", "HEAT mgf2", "WAIT", "OPEN mgf2 thickness 5", "WAIT"])
-  expect meets_design(send(edit state, "LAYERS"), [5])
+  expect meets_design(listed_layers(edit state), [5])
 }
 
 // ## Trying a recipe
@@ -613,10 +600,10 @@ test "a design is tried on bare glass, whatever the chamber is doing" {
   before = send(edit state, "STATUS")
   (layers, curve) =
     (send(edit state, "TRY LAYERS ar4 crown"), send(edit state, "try curve ar4 crown"))
-  expect meets_design(layers, ar4_design)
+  expect meets_design(layers_in(layers), ar4_design)
   expect layers.contains(" signal tio2 380 rise 15.2533 for 12.500\n")
   expect curve.lines().size == 42 and curve.starts_with("OK 41\n380 ")
-  expect 0.36 < mean_reflectance(curve) < 0.40
+  expect 0.36 < mean_reflectance(curve_in(curve)) < 0.40
   expect send(edit state, "TRY CURVE ar4 flint") != curve
   expect send(edit state, "STATUS") == before and send(edit state, "BATCHES") == "OK 0"
   expect send(edit state, "TRY LAYERS ar4") == "ERR empty"
@@ -635,18 +622,18 @@ test "with no glass, a trial builds on the lenses in the chamber" {
   send_all(edit state, ["OPEN mgf2 550 hand"])
   pass(edit state, 500)
   send_all(edit state, ["END", "RECIPE top zro2 thickness 5, sio2 550 min"])
-  there = send(edit state, "LAYERS")
+  there = listed_layers(edit state)
 
-  ["OK 3", first, second, third] =
-    send(edit state, "TRY LAYERS top").lines()[..] else panic("there are three layers")
-  expect there == "OK 1\n{first}" and send(edit state, "LAYERS") == there
-  expect meets_design("OK 1\n{second}", [5])
-  expect third.starts_with("3 ") and third.ends_with(" signal sio2 550 min")
+  [first, second, third] =
+    layers_in(send(edit state, "TRY LAYERS top"))[..] else panic("there are three layers")
+  expect there == [first] and listed_layers(edit state) == there
+  expect meets_design([second], [5])
+  expect third.ending == "signal" and third.step == "sio2 550 min"
 
-  tried = mean_reflectance(send(edit state, "TRY CURVE top"))
+  tried = mean_reflectance(curve_in(send(edit state, "TRY CURVE top")))
   send_all(edit state, ["RUN top", "WAIT"])
   expect (state.coating(none).layers[1].thickness - 5).abs() <= 0.2
-  expect (mean_reflectance(send(edit state, "CURVE")) - tried).abs() < 0.05
+  expect (mean_reflectance(curve_in(send(edit state, "CURVE"))) - tried).abs() < 0.05
 }
 
 test "with no glass, a trial is refused just as RUN would be" {
@@ -697,8 +684,8 @@ test "a trial numbers the recipe's steps, and not the layers on the lenses" {
 test "a trial shows that a turn under 0.01% away is skipped" {
   var state = State.new()
   send_all(edit state, ["RECIPE a mgf2 550 min, mgf2 560 min"])
-  listed = send(edit state, "TRY LAYERS a crown").lines()[1..].map(line => line.words().get(1))
-  expect listed.map(word => word?.to_float()?.round()) == [100.0, 205.0]
+  tried = layers_in(send(edit state, "TRY LAYERS a crown"))
+  expect tried.map(layer => F64(layer.thickness).round()) == [100.0, 205.0]
 }
 
 // ## Marginal steps
@@ -736,8 +723,8 @@ test "a trial with no marginal step lists its layers, or gives its other obstacl
   var state = State.new()
   pairs = List.filled(15, "tio2 550 max, sio2 550 min").join(",")
   send_all(edit state, ["RECIPE a {steps}", "RECIPE mirror {pairs}"])
-  listed = send(edit state, "TRY LAYERS a {glass}").lines()[1..]
-  expect listed.map(line => line.words().list()[1]).join(" ") == thicknesses
+  tried = layers_in(send(edit state, "TRY LAYERS a {glass}"))
+  expect tried.map(layer => "{layer.thickness}").join(" ") == thicknesses
   expect send(edit state, "TRY LAYERS mirror crown").starts_with("ERR flat step 20 ")
 }
 
@@ -771,21 +758,6 @@ test "a step is marginal on the test glass, whatever the lenses are and have" {
 
 // ## A fresh test glass
 
-// The words of one line of a listing, where the first line after the count is number 1.
-fn row(reply: Str, number: Int) -> List<Text> {
-  reply.lines()[number].words().map(word => "{word}")
-}
-
-fn is_near(word: Str, expected: F64, tolerance: F64) -> Bool {
-  word.to_float() is some(number) and (number - expected).abs() <= tolerance
-}
-
-// What a reply to CURVE has at 550 nm.
-fn at_550(reply: Str) -> F64 {
-  ["550", percent] = row(reply, 18)[..] else panic("that isn't a curve")
-  percent.to_float() else panic("that isn't a percentage")
-}
-
 test "sio2 on silica can be watched on flint, and the lenses are still silica" {
   var state = state_with("silica", ["sio2"])
   expect send(edit state, "OPEN sio2 thickness 100") == "ERR flat"
@@ -795,8 +767,8 @@ test "sio2 on silica can be watched on flint, and the lenses are still silica" {
     expect field(state, "glass") == "silica" and field(state, "test") == "flint"
   }
 
-  listed = send(edit state, "LAYERS")
-  expect is_near(row(listed, 1)[1], 100.0, 0.2) and listed.ends_with(" for 100.000 on flint")
+  [layer] = listed_layers(edit state)[..] else panic("there's one layer")
+  expect (layer.thickness - 100).abs() <= 0.2 and layer.step.ends_with(" for 100.000 on flint")
   expect send(edit state, "CURVE").contains("\n550 3.4913\n")
 }
 
@@ -805,7 +777,7 @@ test "after a swap, a layer starts from the bare glass, and only its own line sa
   send_all(edit state, ["OPEN tio2 550 max", "WAIT"])
   var unswapped = copy state
   send_all(edit unswapped, ["OPEN tio2 550 max", "WAIT"])
-  expect is_near(row(send(edit unswapped, "LAYERS"), 2)[1], 117.1, 0.2)
+  expect (listed_layers(edit unswapped)[1].thickness - 117.1).abs() <= 0.2
 
   send_all(edit state, ["SWAP crown", "OPEN tio2 550 max"])
   expect send(edit state, "LAYERS").ends_with("\n2 0.000 4.2383 unfinished tio2 550 max on crown")
@@ -815,12 +787,13 @@ test "after a swap, a layer starts from the bare glass, and only its own line sa
   expect field(state, "test") == "crown"
 
   listed = send(edit state, "LAYERS")
-  for at, (thickness, signal) in [(58.6, 32.30), (58.6, 32.30), (94.3, 6.80)] {
-    words = row(listed, at + 1)
-    expect is_near(words[1], thickness, 0.2) and is_near(words[2], signal, 0.005)
+  expected: List<(Nanometers, Percent)> = [(58.6, 32.30), (58.6, 32.30), (94.3, 6.80)]
+  for at, layer in layers_in(listed) {
+    (thickness, signal) = expected[at]
+    expect (layer.thickness - thickness).abs() <= 0.2 and (layer.signal - signal).abs() <= 0.005
   }
 
-  expect (at_550(send(edit state, "CURVE")) - 2.81).abs() <= 0.02
+  expect (curve_in(send(edit state, "CURVE"))[550] - 2.81).abs() <= 0.02
   send_all(edit state, ["COOL tio2", "COOL sio2", "WAIT", "VENT", "WAIT", "UNLOAD"])
   expect send(edit state, "LAYERS 1") == listed
 }
@@ -835,8 +808,8 @@ test "a trial from the lenses goes by the test glass, and one with a glass doesn
   send_all(edit state, ["SWAP flint"])
   listed = send(edit state, "TRY LAYERS low")
   expect listed.starts_with("OK 1\n") and listed.ends_with(" mgf2 550 fall 1.0000 on flint")
-  expect is_near(row(listed, 1)[1], 78.7, 0.2)
-  expect (at_550(send(edit state, "TRY CURVE low")) - 1.58).abs() <= 0.005
+  expect (layers_in(listed)[0].thickness - 78.7).abs() <= 0.2
+  expect (curve_in(send(edit state, "TRY CURVE low"))[550] - 1.58).abs() <= 0.005
   expect send(edit state, "TRY LAYERS low crown").starts_with("ERR unreachable step 1 ")
   expect send(edit state, "TRY LAYERS low flint") == listed.trim_suffix(" on flint")
 
@@ -855,8 +828,8 @@ test "a swap needs lenses and a glass, and LOAD brings its own test glass" {
   send_all(edit state, ["SWAP flint", "UNLOAD", "LOAD crown"])
   expect field(state, "test") is none and send(edit state, "LAYERS 1") == "OK 0"
   send_all(edit state, ["PUMP", "WAIT", "HEAT mgf2", "WAIT", "OPEN mgf2 550 min", "WAIT"])
-  words = row(send(edit state, "LAYERS"), 1)
-  expect is_near(words[1], 100.1, 0.2) and is_near(words[2], 1.25, 0.005)
+  [layer] = listed_layers(edit state)[..] else panic("there's one layer")
+  expect (layer.thickness - 100.1).abs() <= 0.2 and (layer.signal - 1.25).abs() <= 0.005
   expect endings(edit state) == ["signal mgf2 550 min"]
 }
 
@@ -912,18 +885,18 @@ test "a mirror that sticks at its 20th layer runs to its end on a fresh test gla
   send_all(edit state, ["RECIPE mirror {steps}", "LOAD crown", "RUN mirror"])
   expect send(edit state, "SWAP crown") == "ERR running"
   expect send(edit state, "WAIT").ends_with(" done=19/30 run=stuck:flat")
-  before = send(edit state, "LAYERS")
+  before = listed_layers(edit state)
 
   send_all(edit state, ["SWAP crown"])
   expect send(edit state, "STATUS").ends_with(" done=19/30 run=paused")
   send_all(edit state, ["RESUME", "WAIT"])
   expect field(state, "run") is none and field(state, "test") == "crown"
 
-  lines = send(edit state, "LAYERS").lines()
-  expect lines[0] == "OK 30" and lines[1..20] == before.lines()[1..]
-  expect lines[20].ends_with(" sio2 550 min on crown")
-  expect lines.count(line => line.contains(" on ")) == 1
-  expect at_550(send(edit state, "CURVE")) > 99.999
+  layers = listed_layers(edit state)
+  expect layers.size == 30 and layers[..19] == before[..]
+  expect layers[19].step == "sio2 550 min on crown"
+  expect layers.count(layer => layer.step.contains(" on ")) == 1
+  expect curve_in(send(edit state, "CURVE"))[550] > 99.999
 }
 
 test "after a swap, a stuck run waits for RESUME, and may then stick again" {

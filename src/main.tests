@@ -4,6 +4,7 @@ import server/scenarios {
   checkpoint, close, kill, power_loss, send_sigterm, set_disk_fault, start, wait, write_bytes,
   write_bytes_until,
 }
+import ./listings { ListedLayer, is_just_past_quarter_wave, layers_in }
 import ./units { Nanometers }
 import ./vessel { Vessel }
 
@@ -53,6 +54,15 @@ fn send_and_half_close(requests: Str) -> Text {
 
 fn send_all(requests: [Str]) {
   for request in requests { expect send("engineer", request).starts_with("OK") }
+}
+
+fn layers(connection: Str) -> List<ListedLayer> { layers_in(send(connection, "LAYERS")) }
+
+// Returns the thickness of the lenses' only layer, which its signal has to have ended.
+fn only_finished_thickness(connection: Str) -> Nanometers {
+  [layer] = layers(connection)[..] else panic("there's one layer")
+  expect layer.ending == "signal"
+  layer.thickness
 }
 
 test "a recipe survives a power failure" {
@@ -223,7 +233,7 @@ test "an END behind a WAIT runs if its client has only closed its sending side" 
     send_all(["CLOSE"])
     [status, "OK"] = read_to_end(script).lines()[..] else panic("there are two replies")
     expect status.starts_with("OK valve=pumping ") and status.contains(" shutter=closed ")
-    expect layers("engineer")[0].1 == "hand"
+    expect layers("engineer")[0].ending == "hand"
   })
 }
 
@@ -302,7 +312,7 @@ test "in real time, the rate wanders both ways and the layer grows at that many 
 
     changes = List.filled_by(59, at => rates[at + 1] - rates[at])
     expect changes.count(change => change > 0) > 10 and changes.count(change => change < 0) > 10
-    expect (layers("engineer")[0].0 - rates.sum()).abs() < 1
+    expect (layers("engineer")[0].thickness - rates.sum()).abs() < 1
   })
 }
 
@@ -383,14 +393,6 @@ fn grow_part_of_a_layer() {
   send_all(["LOAD crown", "PUMP", "WAIT", "HEAT mgf2", "WAIT", "OPEN mgf2 550 min", "CLOSE"])
 }
 
-// Returns each layer's thickness, and what ended it.
-fn layers(connection: Str) -> List<(Nanometers, Text)> {
-  send(connection, "LAYERS").lines()[1..].map(line => {
-    [_, thickness, _, ending, ..] = line.words().list()[..] else panic("that isn't a layer")
-    (Nanometers.read(thickness) else panic("that isn't a thickness"), "{ending}")
-  })
-}
-
 fn stop_and_restart(how: Int) {
   match how {
     0 => kill()
@@ -407,14 +409,14 @@ test "a growing layer goes on from its thickness after the server stops, however
     grow_part_of_a_layer()
     send_all(["RESUME"])
     wait(2s)
-    (before, _) = layers("engineer")[0]
+    before = layers("engineer")[0].thickness
     expect before > 20
 
     stop_and_restart(each(0..3))
 
     // It grows by 2 nm at most in each 100 ms, and did so for a moment on either side of the stop.
-    (after, ending) = layers("after")[0]
-    expect before <= after <= before + 6 and ending == "unfinished"
+    after = layers("after")[0]
+    expect before <= after.thickness <= before + 6 and after.ending == "unfinished"
   })
 }
 
@@ -433,14 +435,13 @@ test "a layer that was interrupted before a stop is exactly as it was after it, 
     expect send("after", "STATUS\nLAYERS\nCURVE") == before
 
     expect send("after", "RESUME") == "OK" and send("after", "WAIT").starts_with("OK ")
-    [(thickness, "signal")] = layers("after")[..] else panic("the layer should be finished")
-    expect 99.715 < thickness < 100.3
+    expect is_just_past_quarter_wave(only_finished_thickness("after"))
   })
 }
 
 // Waits until the top layer is this thick.
 fn wait_for_thickness(connection: Str, thickness: Nanometers) {
-  while layers(connection).last() is some((reached, _)) and reached < thickness {}
+  while layers(connection).last() is some(top) and top.thickness < thickness {}
 }
 
 test "a count of turns and a pick both survive a pause, a stop and a lost vacuum" {
@@ -452,7 +453,7 @@ test "a count of turns and a pick both survive a pause, a stop and a lost vacuum
     wait_for_thickness("engineer", 120)
     stop_and_restart(each(0..3))
     expect send("after", "WAIT").starts_with("OK ")
-    [(first, "signal")] = layers("after")[..] else panic("the layer should be finished")
+    first = only_finished_thickness("after")
     expect (first - 199.1).abs() <= 0.1
 
     expect send("after", "OPEN mgf2 thickness 700") == "OK"
@@ -463,7 +464,7 @@ test "a count of turns and a pick both survive a pause, a stop and a lost vacuum
     stop_and_restart(0)
 
     expect send("last", "WAIT").starts_with("OK ")
-    expect 699.8 <= layers("last")[1].0 <= 700.2
+    expect 699.8 <= layers("last")[1].thickness <= 700.2
     expect send("last", "LAYERS").ends_with(" signal {picked}") and picked.ends_with(" for 700.000")
   })
 }
@@ -480,7 +481,7 @@ test "a swap survives a stop, and the run that it unstuck goes on" {
     expect send("after", "STATUS").ends_with(" test=flint layers=0 recipe=low done=0/1 run=paused")
     expect send("after", "RESUME") == "OK"
     expect send("after", "WAIT").ends_with(" glass=crown test=flint layers=1")
-    [(thickness, "signal")] = layers("after")[..] else panic("the layer should be finished")
+    thickness = only_finished_thickness("after")
     expect (thickness - 78.7).abs() <= 0.2 and send("after", "LAYERS").ends_with(" on flint")
   })
 }
@@ -492,12 +493,11 @@ test "the chamber stands still while its disk is full, and then goes on" {
     set_disk_fault(:full)
     before = layers("engineer")
     wait(10s)
-    expect layers("engineer") == before and before[0].1 == "unfinished"
+    expect layers("engineer") == before and before[0].ending == "unfinished"
 
     set_disk_fault(:ok)
     send_all(["WAIT"])
-    [(thickness, "signal")] = layers("engineer")[..] else panic("the layer should be finished")
-    expect 99.715 < thickness < 100.3
+    expect is_just_past_quarter_wave(only_finished_thickness("engineer"))
   })
 }
 
@@ -514,12 +514,14 @@ test "whatever fails during a recipe, nothing that was seen is lost and each lay
     // The fault may have cut the visitor off.
     if seen.cut_text("thickness=").1 is some(rest) {
       at = if seen.contains("layers=0") { 0 } else { 1 }
-      expect Nanometers.read(rest.cut(' ').0) is some(was) and layers("after")[at].0 >= was
+      expect Nanometers.read(rest.cut(' ').0) is some(was) and layers("after")[at].thickness >= was
     }
 
     expect send("after", "WAIT").contains("valve=venting")
-    [(first, "signal"), (second, "signal")] = layers("after")[..] else panic("wrong layers")
-    expect 99.715 < first < 100.3 and 199.431 < first + second < 200.1
+    [first, second] = layers("after")[..] else panic("there are two layers")
+    expect first.ending == "signal" and second.ending == "signal"
+    expect is_just_past_quarter_wave(first.thickness)
+    expect 199.431 < first.thickness + second.thickness < 200.1  // Just past a half wave.
   })
 }
 
@@ -594,10 +596,10 @@ test "when a swap races with OPEN, the layer is watched on the glass that its li
     send_all(["WAIT", "OPEN mgf2 550 hand"])
 
     // A quarter wave of mgf2 leaves 1.25% on crown, and 0.21% on flint.
-    [_, first, second] = send("engineer", "LAYERS").lines()[..] else panic("there are two layers")
-    was_first = first.ends_with(" on flint")
-    expect first.contains(if was_first { " 0.21" } else { " 1.25" })
-    expect second.ends_with(" on flint") != was_first
+    [first, second] = layers("engineer")[..] else panic("there are two layers")
+    was_first = first.step.ends_with(" on flint")
+    expect "{first.signal}".starts_with(if was_first { "0.21" } else { "1.25" })
+    expect second.step.ends_with(" on flint") != was_first
   })
 }
 
