@@ -143,7 +143,7 @@ test "on any stack, growing a layer to its end at once is the same as taking eve
   }
 }
 
-test "that's also so on a faint signal, and for a layer that runs to the limit" {
+test "on a faint signal or to the limit, growing a layer at once is the same as taking every reading" {
   sliver: Thickness = each(0.02, 0.05, 0.1, 0.3)
   coating = Coating { glass: :silica, layers: layers_of([(:mgf2, sliver)]) }
   expect ends_as_if_grown(coating, :by_thickness(:sio2, each<Target>(5, 150, 400, 1_000)))

@@ -1020,11 +1020,11 @@ test "whatever the engineer does, the record is what was deposited and the lense
   check_record_after(actions)
 }
 
-test "that's also so when a run begins a layer in the tick that ends the one beneath" {
+test "the record is what was deposited when a run begins a layer in the tick that ends another" {
   check_record_after([:run_design, :pass(255)])
 }
 
-test "that's also so when the glass is swapped in the middle of a run's layer" {
+test "the record is what was deposited when the glass is swapped in the middle of a run's layer" {
   check_record_after([
     :run_design,
     :pass(50),

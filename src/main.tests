@@ -393,11 +393,13 @@ fn grow_part_of_a_layer() {
   send_all(["LOAD crown", "PUMP", "WAIT", "HEAT mgf2", "WAIT", "OPEN mgf2 550 min", "CLOSE"])
 }
 
-fn stop_and_restart(how: Int) {
-  match how {
-    0 => kill()
-    1 => power_loss()
-    else => send_sigterm()
+type Stop = kill | power_loss | sigterm
+
+fn stop_and_restart(stop: Stop) {
+  match stop {
+    :kill => kill()
+    :power_loss => power_loss()
+    :sigterm => send_sigterm()
   }
 
   wait(1m)
@@ -412,7 +414,7 @@ test "a growing layer goes on from its thickness after the server stops, however
     before = layers("engineer")[0].thickness
     expect before > 20
 
-    stop_and_restart(each(0..3))
+    stop_and_restart(each(Stop.all))
 
     // It grows by 2 nm at most in each 100 ms, and did so for a moment on either side of the stop.
     after = layers("after")[0]
@@ -430,7 +432,7 @@ test "a layer that was interrupted before a stop is exactly as it was after it, 
     before = send("engineer", "STATUS\nLAYERS\nCURVE")
     expect before.contains(" unfinished mgf2 550 min\n")
 
-    stop_and_restart(each(0..3))
+    stop_and_restart(each(Stop.all))
     wait(10s)
     expect send("after", "STATUS\nLAYERS\nCURVE") == before
 
@@ -451,7 +453,7 @@ test "a count of turns and a pick both survive a pause, a stop and a lost vacuum
     wait_for_thickness("engineer", 70)
     send_all(["CLOSE", "RESUME"])
     wait_for_thickness("engineer", 120)
-    stop_and_restart(each(0..3))
+    stop_and_restart(each(Stop.all))
     expect send("after", "WAIT").starts_with("OK ")
     first = only_finished_thickness("after")
     expect (first - 199.1).abs() <= 0.1
@@ -461,7 +463,7 @@ test "a count of turns and a pick both survive a pause, a stop and a lost vacuum
     picked = send("after", "LAYERS").cut_text(" unfinished ").1 else panic("it has tripped")
     for request in ["PUMP", "WAIT", "RESUME"] { expect send("after", request).starts_with("OK") }
     wait_for_thickness("after", 400)
-    stop_and_restart(0)
+    stop_and_restart(:kill)
 
     expect send("last", "WAIT").starts_with("OK ")
     expect 699.8 <= layers("last")[1].thickness <= 700.2
@@ -477,7 +479,7 @@ test "a swap survives a stop, and the run that it unstuck goes on" {
     expect send("engineer", "WAIT").ends_with(" layers=0 recipe=low done=0/1 run=stuck:unreachable")
     send_all(["SWAP flint"])
 
-    stop_and_restart(each(0..3))
+    stop_and_restart(each(Stop.all))
     expect send("after", "STATUS").ends_with(" test=flint layers=0 recipe=low done=0/1 run=paused")
     expect send("after", "RESUME") == "OK"
     expect send("after", "WAIT").ends_with(" glass=crown test=flint layers=1")

@@ -103,7 +103,7 @@ fn by_signal(material: Material, wavelength: Wavelength, cutoff: Cutoff) -> Inst
 }
 
 // Few random steps are marginal. Most that are begin near a turning point of their own signal.
-test "that's also so for a turning point that's watched near the wavelength of the one beneath" {
+test "a trial matches its run or is marginal, for a turn watched near the wavelength beneath" {
   set_time_limit(120s)
   first = by_signal(each<Material>(:mgf2, :tio2), 520, each<Cutoff>(:max, :min))
   second = by_signal(each<Material>(:sio2, :tio2), 490 + 2 * each(0..=30), each<Cutoff>(:max, :min))
@@ -111,7 +111,7 @@ test "that's also so for a turning point that's watched near the wavelength of t
 }
 
 // Such a level is passed at once, or else only a whole cycle later.
-test "that's also so for a level that's near where its signal starts" {
+test "a trial matches its run or is marginal, for a level that's near where its signal starts" {
   level = Reflectance.of(Percent.units(64_000 + 200 * each(0..=30))) else panic("it's about 7%")
   recipe = Recipe {
     steps: [by_signal(:tio2, 550, :rise(6.7)), by_signal(:zro2, 550, :rise(level))],
@@ -120,7 +120,7 @@ test "that's also so for a level that's near where its signal starts" {
   check_trial(:crown, none, recipe)
 }
 
-test "that's also so over a layer that's under 0.2 nm thick" {
+test "a trial matches its run or is marginal, over a layer that's under 0.2 nm thick" {
   level = Reflectance.of(Percent.units(34_913 + each(0..=10))) else panic("it's about 3.5%")
   top = by_signal(each(Material.all), 550, each<Cutoff>(:max, :min))
   check_trial(:silica, none, Recipe { steps: [by_signal(:tio2, 550, :rise(level)), top] })
