@@ -1,57 +1,10 @@
-import ./listings {
-  ListedLayer, curve_in, is_just_past_quarter_wave, layers_in, mean_reflectance, meets_design,
+import ./commands/helpers {
+  ar4, ar4_design, endings, field, listed_layers, low, pass, respond, send, send_all, state_with,
 }
+import ./listings { curve_in, is_just_past_quarter_wave, layers_in, mean_reflectance, meets_design }
 import ./materials { Glass }
 import ./optics { Film, Stack }
-import ./protocol
 import ./units { Nanometers, Percent }
-
-// Handles a line as talk.stet does, but without a disk. A refusal is cut down to its name.
-fn send(edit state: State, line: Str) -> Text {
-  var draft = copy state
-  reply = respond(edit draft, line) catch reason { return "ERR {reason.name}" }
-  state = draft
-  reply
-}
-
-fn respond(edit state: State, line: Str) -> Text {
-  match protocol.parse(line) {
-    :query(query) => answer(state, query)
-    :trial(request) => answer_trial(set_up_trial(state, request), request.report)
-    :command(command) => run(edit state, command)
-    :quit => "OK"
-    :wait | :watch => {
-      while not state.controller.is_settled() { pass(edit state, 1) }
-      answer(state, :status)
-    }
-  }
-}
-
-fn pass(edit state: State, ticks: Int) { state.advance(ticks, Random.below(1 << 60)) }
-
-// Returns the value of one of the status line's fields.
-fn field(state: State, name: Str) -> Text? {
-  status = answer(state, :status) catch _ { panic("STATUS is never refused") }
-  status.words().filter_map(word => word.strip_prefix("{name}=").map(value => "{value}")).first()
-}
-
-fn listed_layers(edit state: State) -> List<ListedLayer> { layers_in(send(edit state, "LAYERS")) }
-
-// Returns what ended each layer and its step, leaving out the numbers that vary.
-fn endings(edit state: State) -> List<Text> {
-  listed_layers(edit state).map(layer => "{layer.ending} {layer.step}")
-}
-
-// Crown lenses are under vacuum, and the mgf2 source is ready.
-fn ready_state() -> State {
-  var state = State.new()
-  send_all(edit state, ["LOAD crown", "PUMP", "WAIT", "HEAT mgf2", "WAIT"])
-  state
-}
-
-fn send_all(edit state: State, lines: [Str]) {
-  for line in lines { expect send(edit state, line).starts_with("OK") }
-}
 
 test "the chamber is pumped down, loses its vacuum when it's sealed, and is vented" {
   var state = State.new()
@@ -132,7 +85,7 @@ test "a shutter opens only on lenses, under good vacuum, over a source that's re
 }
 
 test "the rate wanders, and the layer still ends at a quarter wave" {
-  var state = ready_state(), rates = Set<Text>()
+  var state = state_with("crown", ["mgf2"]), rates = Set<Text>()
   expect send(edit state, "OPEN mgf2 550 min") == "OK"
   while field(state, "rate") is some(rate) {
     expect "0.600" <= rate <= "1.000"
@@ -147,7 +100,7 @@ test "the rate wanders, and the layer still ends at a quarter wave" {
 }
 
 test "however a layer is interrupted, it resumes from the thickness that it had reached" {
-  var state = ready_state()
+  var state = state_with("crown", ["mgf2"])
   expect send(edit state, "OPEN mgf2 550 min") == "OK"
   pass(edit state, 500)
 
@@ -171,22 +124,13 @@ test "however a layer is interrupted, it resumes from the thickness that it had 
 
 // A monitor that started afresh there would miss the turn, and go on to the next one.
 test "a layer that's interrupted right at its turning point still ends there" {
-  var state = ready_state()
+  var state = state_with("crown", ["mgf2"])
   send_all(edit state, ["OPEN mgf2 550 min"])
   while field(state, "signal") != "1.2539" { pass(edit state, 1) }
 
   send_all(edit state, ["COOL mgf2", "WAIT", "HEAT mgf2", "WAIT", "RESUME", "WAIT"])
   [layer] = state.coating(none).layers[..] else panic("there's one layer")
   expect is_just_past_quarter_wave(layer.thickness)
-}
-
-// The lenses are under vacuum, and these sources are ready.
-fn state_with(glass: Str, materials: [Str]) -> State {
-  var state = State.new()
-  send_all(edit state, ["LOAD {glass}", "PUMP", "WAIT"])
-  for material in materials { send_all(edit state, ["HEAT {material}"]) }
-  send_all(edit state, ["WAIT"])
-  state
 }
 
 test "a cutoff with `after` comes on a later swing of the signal" {
@@ -215,7 +159,7 @@ test "a later swing is refused just as the first one is" {
 }
 
 test "a shutter that has tripped stays closed when the vacuum comes back" {
-  var state = ready_state()
+  var state = state_with("crown", ["mgf2"])
   send_all(edit state, ["OPEN mgf2 550 min", "SEAL", "WAIT"])
   reached = state.coating(none)
   send_all(edit state, ["PUMP", "WAIT"])
@@ -225,7 +169,7 @@ test "a shutter that has tripped stays closed when the vacuum comes back" {
 }
 
 test "STATUS shows the layers that are finished, and the latest reading of the one that isn't" {
-  var state = ready_state()
+  var state = state_with("crown", ["mgf2"])
   send_all(edit state, ["OPEN mgf2 550 min", "WAIT", "RECIPE thick mgf2 550 hand", "RUN thick"])
 
   // By then the signal has passed a peak and a trough, so the latest reading is neither.
@@ -246,7 +190,7 @@ test "STATUS shows the layers that are finished, and the latest reading of the o
 }
 
 test "END records a layer as it stands" {
-  var state = ready_state()
+  var state = state_with("crown", ["mgf2"])
   expect send(edit state, "OPEN mgf2 550 hand") == "OK"
   pass(edit state, 2_000)
   growing = send(edit state, "LAYERS")
@@ -257,7 +201,7 @@ test "END records a layer as it stands" {
 }
 
 test "the curve includes an unfinished layer, whether it's growing or interrupted" {
-  var state = ready_state()
+  var state = state_with("crown", ["mgf2"])
   send_all(edit state, ["OPEN mgf2 550 min", "WAIT"])
   beneath = send(edit state, "CURVE")
   send_all(edit state, ["OPEN mgf2 550 max"])
@@ -273,7 +217,7 @@ test "the curve includes an unfinished layer, whether it's growing or interrupte
 }
 
 test "unloading returns the finished curve, and keeps the batch until it's deleted" {
-  var state = ready_state()
+  var state = state_with("crown", ["mgf2"])
   send_all(edit state, ["OPEN mgf2 550 min", "WAIT"])
   (curve, layers) = (send(edit state, "CURVE"), send(edit state, "LAYERS"))
   expect curve.starts_with("OK 41\n380 ") and curve.contains("\n550 1.2540\n560 ")
@@ -298,7 +242,7 @@ test "each glass can be loaded, and reflects what Fresnel's formula says" {
 }
 
 test "lenses stay in the chamber until their last layer has been ended" {
-  var state = ready_state()
+  var state = state_with("crown", ["mgf2"])
   send_all(edit state, ["OPEN mgf2 550 min", "COOL mgf2", "WAIT", "VENT", "WAIT"])
   expect send(edit state, "UNLOAD") == "ERR unfinished"
   send_all(edit state, ["END", "UNLOAD"])
@@ -341,7 +285,7 @@ test "a running recipe has the controls until it's paused, and it resumes from a
 }
 
 test "pausing or aborting a recipe leaves its layer unfinished, and the layer resumes from there" {
-  var state = ready_state()
+  var state = state_with("crown", ["mgf2"])
   send_all(edit state, ["RECIPE single mgf2 550 min", "RUN single"])
   pass(edit state, 500)
   reached = state.coating(none)
@@ -358,7 +302,7 @@ test "pausing or aborting a recipe leaves its layer unfinished, and the layer re
 }
 
 test "a layer that nobody ends stops only at 5,000 nm, by hand or in a recipe" {
-  var state = ready_state()
+  var state = state_with("crown", ["mgf2"])
   send_all(edit state, ["RECIPE thick mgf2 550 hand", each("OPEN mgf2 550 hand", "RUN thick")])
   send_all(edit state, ["WAIT"])
   expect endings(edit state) == ["limit mgf2 550 hand"]
@@ -397,7 +341,7 @@ fn advice_for(state: State, line: Str) -> List<Text>? {
 }
 
 test "each command that a refusal advises is accepted" {
-  var state = ready_state()
+  var state = state_with("crown", ["mgf2"])
   send_all(edit state, ["RECIPE good mgf2 550 hand", "RECIPE bad mgf2 550 rise 50"])
   send_all(edit state, [each("OPEN mgf2 550 hand", "RUN good", "RUN bad")])
   pass(edit state, 10)
@@ -518,11 +462,6 @@ test "there's room for 1,000 recipes of up to 100 layers" {
 
 // ## Steps by thickness
 
-const ar4 =
-  "RECIPE ar4 tio2 thickness 12.5, sio2 thickness 33, tio2 thickness 115, mgf2 thickness 92"
-
-const ar4_design: List<Nanometers> = [12.5, 33, 115, 92]
-
 test "a recipe lists its steps by thickness among the others" {
   var state = State.new()
   send_all(edit state, [ar4, "RECIPE mixed ZrO2 Thickness 5, sio2 550 min, mgf2 thickness 1000"])
@@ -553,7 +492,7 @@ test "a mirror that's given by thickness runs to its end" {
 }
 
 test "a layer by thickness keeps its pick and its thickness, however it's interrupted" {
-  var state = ready_state()
+  var state = state_with("crown", ["mgf2"])
   send_all(edit state, ["OPEN mgf2 thickness 700"])
   [unfinished] = endings(edit state)[..] else panic("there's one layer")
   expect unfinished.starts_with("unfinished mgf2 ") and unfinished.ends_with(" for 700.000")
@@ -571,7 +510,7 @@ test "a layer by thickness keeps its pick and its thickness, however it's interr
 }
 
 test "END cuts a layer by thickness short, and the next is picked for what's really there" {
-  var state = ready_state()
+  var state = state_with("crown", ["mgf2"])
   send_all(edit state, ["RECIPE two mgf2 thickness 100, tio2 thickness 50", "RUN two"])
   pass(edit state, 500)
   send_all(edit state, ["CLOSE", "END", "RESUME", "WAIT"])
@@ -618,7 +557,7 @@ test "a design is tried on bare glass, whatever the chamber is doing" {
 }
 
 test "with no glass, a trial builds on the lenses in the chamber" {
-  var state = ready_state()
+  var state = state_with("crown", ["mgf2"])
   send_all(edit state, ["OPEN mgf2 550 hand"])
   pass(edit state, 500)
   send_all(edit state, ["END", "RECIPE top zro2 thickness 5, sio2 550 min"])
@@ -648,7 +587,7 @@ test "with no glass, a trial is refused just as RUN would be" {
   ]
 
   (lines, reason) = each(cases)
-  var state = ready_state()
+  var state = state_with("crown", ["mgf2"])
   send_all(edit state, ["RECIPE good mgf2 550 hand", "RECIPE bad mgf2 550 rise 50"])
   send_all(edit state, ["RECIPE long {"mgf2 550 min, ".repeat(99)}mgf2 550 min"])
   for line in lines { send_all(edit state, [line]) }
@@ -676,7 +615,7 @@ test "a trial stops at the first step that would stick or that's ended by hand" 
 }
 
 test "a trial numbers the recipe's steps, and not the layers on the lenses" {
-  var state = ready_state()
+  var state = state_with("crown", ["mgf2"])
   send_all(edit state, ["OPEN mgf2 550 min", "WAIT", "RECIPE a sio2 550 rise 20"])
   expect send(edit state, "TRY LAYERS a").starts_with("ERR unreachable step 1 ")
 }
@@ -748,7 +687,7 @@ test "a recipe's first step is never marginal, and RUN and OPEN accept one that 
 }
 
 test "a step is marginal on the test glass, whatever the lenses are and have" {
-  var state = ready_state()
+  var state = state_with("crown", ["mgf2"])
   send_all(edit state, ["OPEN mgf2 550 min", "WAIT", "RECIPE a mgf2 520 max, tio2 500 min"])
   send_all(edit state, ["SWAP silica"])
   expect send(edit state, "TRY LAYERS a").starts_with("ERR marginal step 2 ")
@@ -798,8 +737,6 @@ test "after a swap, a layer starts from the bare glass, and only its own line sa
   expect send(edit state, "LAYERS 1") == listed
 }
 
-const low = "RECIPE low mgf2 550 fall 1"
-
 test "a trial from the lenses goes by the test glass, and one with a glass doesn't" {
   var state = State.new()
   send_all(edit state, [low, "LOAD crown"])
@@ -834,7 +771,7 @@ test "a swap needs lenses and a glass, and LOAD brings its own test glass" {
 }
 
 test "the latest swap is the one that counts" {
-  var state = ready_state()
+  var state = state_with("crown", ["mgf2"])
   for glass in ["flint", "silica", "crown"] {
     send_all(edit state, ["SWAP {each("silica", "flint")}", "SWAP {glass}"])
     for line in ["STATUS", "OPEN mgf2 550 hand", "END", "OPEN mgf2 550 hand", "END"] {
@@ -848,7 +785,7 @@ test "the latest swap is the one that counts" {
 }
 
 test "a layer that's unfinished at a swap ends just as it would have, and the next is on the glass" {
-  var state = ready_state()
+  var state = state_with("crown", ["mgf2"])
   step = each("mgf2 550 min", "mgf2 550 rise 3 after 1", "mgf2 thickness 150")
   send_all(edit state, ["RECIPE single {step}"])
   cases: List<(Text, List<Text>, List<Text>)> = [
@@ -922,7 +859,7 @@ test "a stuck run's refusal offers SWAP and RESUME, as well as ABORT" {
 }
 
 test "when a run is in the way, the refusal names every command that would move the run on" {
-  var state = ready_state()
+  var state = state_with("crown", ["mgf2"])
   send_all(edit state, [low, "RECIPE good mgf2 550 hand", each("RUN good", "RUN low")])
   pass(edit state, 10)
   send_all(edit state, each([["STATUS"][..], ["CLOSE"], ["CLOSE", "SWAP flint"]]))
@@ -1037,7 +974,7 @@ test "the record is what was deposited when the glass is swapped in the middle o
 }
 
 fn check_record_after(actions: [Action]) {
-  var state = ready_state(), deposits = List<Deposit>()
+  var state = state_with("crown", ["mgf2"]), deposits = List<Deposit>()
   var swaps = Map<Int, Glass>()  // By how many layers had been begun.
   send_all(edit state, ["RECIPE pair tio2 400 max, mgf2 400 min", "HEAT tio2", "WAIT"])
   send_all(edit state, ["RECIPE design mgf2 thickness 150, mgf2 380 max after 1, tio2 thickness 5"])
