@@ -1,8 +1,8 @@
-import ./commands/helpers { pass, send, send_all, state_with }
-import ./materials { Glass }
-import ./optics { Film, Stack }
-
-// ## An engineer who does things at random
+// An engineer who does things at random, checked against a gauge that counts what was deposited.
+import ../materials { Glass }
+import ../optics { Film, Stack }
+import ../state { State }
+import ./helpers { pass, send, send_all, state_with }
 
 type Used = mgf2 | tio2
 
@@ -65,28 +65,6 @@ fn note_new_layer(state: State, edit deposits: List<Deposit>) {
   }
 }
 
-test "whatever the engineer does, the record is what was deposited and the lenses can come out" (
-  actions: Actions,
-) {
-  check_record_after(actions)
-}
-
-test "the record is what was deposited when a run begins a layer in the tick that ends another" {
-  check_record_after([:run_design, :pass(255)])
-}
-
-test "the record is what was deposited when the glass is swapped in the middle of a run's layer" {
-  check_record_after([
-    :run_design,
-    :pass(50),
-    :close,
-    :swap(:flint),
-    :resume,
-    :pass(255),
-    :pass(255),
-  ])
-}
-
 fn check_record_after(actions: [Action]) {
   var state = state_with("crown", ["mgf2"]), deposits = List<Deposit>()
   var swaps = Map<Int, Glass>()  // By how many layers had been begun.
@@ -127,4 +105,26 @@ fn check_record_after(actions: [Action]) {
     expect layer.signal == test_glass.reflectance(layer.step.wavelength)
     expect layer.fresh_glass == swaps.get(at)
   }
+}
+
+test "whatever the engineer does, the record is what was deposited and the lenses can come out" (
+  actions: Actions,
+) {
+  check_record_after(actions)
+}
+
+test "the record is what was deposited when a run begins a layer in the tick that ends another" {
+  check_record_after([:run_design, :pass(255)])
+}
+
+test "the record is what was deposited when the glass is swapped in the middle of a run's layer" {
+  check_record_after([
+    :run_design,
+    :pass(50),
+    :close,
+    :swap(:flint),
+    :resume,
+    :pass(255),
+    :pass(255),
+  ])
 }
