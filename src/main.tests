@@ -85,6 +85,21 @@ test "a refusal keeps the connection open, but a line that isn't a command close
   })
 }
 
+test "every command is refused for the wrong arguments, and the connection stays open" {
+  take_none = "STATUS WAIT WATCH QUIT PUMP SEAL VENT UNLOAD BATCHES CLOSE RESUME END ABORT RECIPES"
+  need_some = "HEAT COOL LOAD SWAP OPEN RUN RECIPE DELETE TRY"
+  var lines: List<Text> = ["CURVE 1 2", "LAYERS 1 2"]
+  for command in take_none.words() { lines.push("{command} now") }
+  for command in need_some.words() { lines.push(command) }
+
+  with_server(() => {
+    for line in lines {
+      reply = write_bytes("engineer", "{line}\n", 1s)
+      expect reply.bytes().starts_with("ERR arguments ") and not reply.is_closed()
+    }
+  })
+}
+
 test "a line that isn't UTF-8 isn't a command" {
   with_server(() => {
     reply = write_bytes("stranger", concat(["RECIPE ", [u8(0xff)], "\nPUMP\n"]), 1s)
@@ -234,6 +249,16 @@ test "an END behind a WAIT runs if its client has only closed its sending side" 
     [status, "OK"] = read_to_end(script).lines()[..] else panic("there are two replies")
     expect status.starts_with("OK valve=pumping ") and status.contains(" shutter=closed ")
     expect layers("engineer")[0].ending == "hand"
+  })
+}
+
+test "the lines behind a WAIT run past a refusal and another WAIT, and stop at QUIT" {
+  with_server(() => {
+    replies = send_and_half_close("PUMP\nWAIT\nHEAT gold\nHEAT mgf2\nWAIT\nQUIT\nCOOL mgf2")
+    ["OK", pumped, refused, "OK", heated, "OK"] = replies.lines()[..] else panic("wrong replies")
+    expect pumped.starts_with("OK valve=pumping ") and refused.starts_with("ERR bad_material ")
+    expect heated.starts_with("OK valve=pumping ") and heated.contains(" mgf2=on:1250 ")
+    expect send("engineer", "STATUS").contains(" mgf2=on:1250 ")
   })
 }
 

@@ -2,7 +2,7 @@
 import ../listings { is_just_past_quarter_wave }
 import ../state { State }
 import ../units { Nanometers }
-import ./helpers { endings, field, pass, send, send_all, state_with }
+import ./helpers { endings, field, listed_layers, pass, send, send_all, state_with }
 
 // ## The vessel
 
@@ -210,6 +210,20 @@ test "a shutter that has tripped stays closed when the vacuum comes back" {
   pass(edit state, 100)
   expect field(state, "vacuum") == "good" and field(state, "shutter") == "tripped"
   expect state.coating(none) == reached
+}
+
+test "a shutter shows as tripped until its own source is turned off" {
+  var state = state_with("crown", ["tio2", "mgf2"])
+  send_all(edit state, ["OPEN tio2 550 hand", "SEAL", "WAIT"])
+  [reached] = listed_layers(edit state)[..] else panic("there's one layer")
+  for line in ["STATUS", "COOL mgf2", "SWAP flint"] {
+    send_all(edit state, [line])
+    expect field(state, "shutter") == "tripped"
+  }
+
+  send_all(edit state, ["COOL tio2"])
+  expect field(state, "shutter") == "closed"
+  expect reached.ending == "unfinished" and listed_layers(edit state) == [reached]
 }
 
 // ## Curves and batches

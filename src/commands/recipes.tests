@@ -1,7 +1,7 @@
 // Saving recipes, and running them.
-import ../listings { is_just_past_quarter_wave }
+import ../listings { is_just_past_quarter_wave, meets_design }
 import ../state { State }
-import ./helpers { endings, field, pass, send, send_all, state_with }
+import ./helpers { endings, field, listed_layers, pass, send, send_all, state_with }
 
 const broadband = "RECIPE broadband al2o3 510 max, zro2 510 min, mgf2 510 min"
 
@@ -106,6 +106,37 @@ test "pausing or aborting a recipe leaves its layer unfinished, and the layer re
   send_all(edit state, ["RESUME", "WAIT"])
   expect endings(edit state) == ["signal mgf2 550 min"]
   expect is_just_past_quarter_wave(state.coating(none).layers[0].thickness)
+}
+
+test "a recipe's hand step takes CLOSE, END and RESUME" {
+  var state = State.new()
+  send_all(edit state, ["RECIPE a mgf2 550 hand, tio2 thickness 20", "LOAD crown", "RUN a"])
+  while field(state, "shutter") != "open" { pass(edit state, 100) }
+  expect send(edit state, "END") == "ERR running"
+
+  send_all(edit state, ["CLOSE", "END"])
+  expect send(edit state, "STATUS").ends_with(" done=1/2 run=paused")
+  send_all(edit state, ["RESUME", "WAIT"])
+  [first, second] = listed_layers(edit state)[..] else panic("there are two layers")
+  expect first.ending == "hand" and meets_design([second], [20])
+}
+
+test "a recipe's hand step that's left alone grows to the limit, and the run goes on" {
+  var state = State.new()
+  send_all(edit state, ["RECIPE a mgf2 550 hand, tio2 thickness 20", "LOAD crown", "RUN a", "WAIT"])
+  [first, second] = listed_layers(edit state)[..] else panic("there are two layers")
+  expect first.thickness == 5_000 and first.ending == "limit" and meets_design([second], [20])
+}
+
+test "a run goes on after its recipe is deleted" {
+  var state = State.new()
+  for line in ["RECIPE a mgf2 550 min, tio2 550 max", "LOAD crown", "RUN a", "DELETE RECIPE a"] {
+    expect send(edit state, line) == "OK"
+  }
+
+  send_all(edit state, ["WAIT"])
+  expect endings(edit state) == ["signal mgf2 550 min", "signal tio2 550 max"]
+  expect send(edit state, "RUN a") == "ERR missing"
 }
 
 test "a recipe stops with its sources off at a step that couldn't be cut off" {

@@ -1,6 +1,6 @@
 // What a client is told when a line is refused.
 import ../state { State }
-import ./helpers { field, low, pass, respond, send, send_all, state_with }
+import ./helpers { field, listed_layers, low, pass, respond, send, send_all, state_with }
 
 // ## Malformed lines
 
@@ -49,6 +49,32 @@ test "a malformed line is told what's wrong with it" {
   ] {
     expect send(edit state, line) == "ERR {reason}"
   }
+}
+
+test "a step with several mistakes is refused for the first" {
+  var state = State.new()
+  expect send(edit state, "OPEN gold 379 max after 0") == "ERR bad_material"
+  expect send(edit state, "OPEN mgf2 379 max after 0") == "ERR bad_wavelength"
+  expect send(edit state, "OPEN mgf2 550 rise 101 after 0") == "ERR bad_level"
+  expect send(edit state, "OPEN mgf2 550 rise 5 after 0") == "ERR bad_cutoff"
+}
+
+// ## A chamber that isn't ready
+
+test "OPEN is refused for its cutoff before the vacuum or the source, and keeps a fresh glass" {
+  var state = State.new()
+  send_all(edit state, ["LOAD silica"])
+  expect send(edit state, "OPEN sio2 550 max") == "ERR flat"
+  expect send(edit state, "OPEN mgf2 550 rise 50") == "ERR unreachable"
+  expect send(edit state, "OPEN mgf2 550 min") == "ERR vacuum"
+
+  send_all(edit state, ["PUMP", "WAIT", "SWAP flint"])
+  expect send(edit state, "OPEN mgf2 550 min") == "ERR cold"
+  expect send(edit state, "LAYERS") == "OK 0"
+
+  send_all(edit state, ["HEAT mgf2", "WAIT", "OPEN mgf2 550 min", "WAIT"])
+  [layer] = listed_layers(edit state)[..] else panic("there's one layer")
+  expect (layer.thickness - 99.9).abs() <= 0.2 and layer.step == "mgf2 550 min on flint"
 }
 
 // ## Advice

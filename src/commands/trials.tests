@@ -126,6 +126,8 @@ test "a trial with no marginal step lists its layers, or gives its other obstacl
   cases: List<(Text, Text, Text)> = [
     ("mgf2 520 max, tio2 520 min", "silica", "188.640 109.925"),
     ("mgf2 520 max, tio2 thickness 105.6", "silica", "188.640 105.600"),
+    ("mgf2 520 max, tio2 500 min", "crown", "188.720 0.950"),
+    ("mgf2 520 max, tio2 500 min", "flint", "188.560 3.150"),
     ("mgf2 550 min, mgf2 560 min", "crown", "100.080 204.880"),
     ("al2o3 510 max, zro2 510 min, mgf2 510 min", "crown", "78.270 123.840 92.560"),
   ]
