@@ -1,25 +1,19 @@
 #!/usr/bin/env python3
 # Whatever a client was doing, it gives up its place once its connection is known to be broken.
-# The test runner sets PROGRAM and PORT.
-import itertools, os, resource, socket, struct, subprocess, time
+import itertools, time
+from harness import Client, Server
 
-PORT = int(os.environ["PORT"])
-REQUESTS = [b"", b"STA", b"STATUS\n", b"WAIT\n", b"WAIT\nSTATUS\n", b"WATCH\n", b"WATCH\nWAIT\n"]
-
-
-def connect():
-    return socket.create_connection(("127.0.0.1", PORT), timeout=30)
+REQUESTS = ["", "STA", "STATUS\n", "WAIT\n", "WAIT\nSTATUS\n", "WATCH\n", "WATCH\nWAIT\n"]
 
 
 def join():
     """Returns a connection that the server has answered, or None if there's no room."""
-    client = connect()
-    client.sendall(b"RECIPES\n")
-    reply = client.recv(100)
-    if reply == b"OK 0\n":
+    client = Client(timeout=30)
+    reply = client.send("RECIPES")
+    if reply == "OK 0":
         return client
 
-    assert reply.startswith(b"ERR crowded "), reply
+    assert reply.startswith("ERR crowded "), reply
     client.close()
 
 
@@ -34,35 +28,25 @@ def take_every_place(at_least):
 
 def leave(clients, request, half_closes_first):
     for client in clients:
-        client.sendall(request)
+        client.write(request)
         if half_closes_first:
-            client.shutdown(socket.SHUT_WR)
+            client.close_sending_side()
 
     # A reset is also how it ends for a client that quit and doesn't answer TCP's keepalive probe.
     time.sleep(0.3)
     for client in clients:
-        client.setsockopt(socket.SOL_SOCKET, socket.SO_LINGER, struct.pack("ii", 1, 0))
-        client.close()
+        client.reset()
 
 
-server = subprocess.Popen(
-    [os.environ["PROGRAM"], "--port", str(PORT)],
-    stdout=subprocess.PIPE,
-    preexec_fn=lambda: resource.setrlimit(resource.RLIMIT_NOFILE, (200, 200)),
-)
-try:
-    assert server.stdout.readline().startswith(b"listening"), "the server didn't start"
+with Server(speed=1, max_files=200):
     clients = take_every_place(at_least=1)
     places = len(clients)
 
     # In real time, pumping down takes over five minutes, so no WAIT ends by itself.
-    clients[0].sendall(b"PUMP\n")
-    assert clients[0].recv(100) == b"OK\n"
+    assert clients[0].send("PUMP") == "OK"
     for request, half_closes_first in itertools.product(REQUESTS, [False, True]):
         leave(clients, request, half_closes_first)
         clients = take_every_place(at_least=places)
         assert len(clients) == places, (
-            f"{places - len(clients)} of {places} places are still held after {request}, {half_closes_first=}"
+            f"{places - len(clients)} of {places} places are still held after {request!r}, {half_closes_first=}"
         )
-finally:
-    server.kill()

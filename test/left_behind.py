@@ -1,10 +1,8 @@
 #!/usr/bin/env python3
 # The lines behind a WAIT run just if their client is still there. This needs real sockets, since the
 # simulated network doesn't reset a connection when a reply reaches a client that has closed it.
-# The test runner sets PROGRAM and PORT.
-import contextlib, itertools, os, socket, struct, subprocess, time
-
-PORT = int(os.environ["PORT"])
+import contextlib, itertools, time
+from harness import Client, Server
 
 # The server reads 64 KB ahead, so with this much to read it doesn't see a close while it waits.
 MANY_QUERIES = "BATCHES\n" * 10_000
@@ -14,46 +12,17 @@ LEFT_BEHIND = [
 ]
 
 
-class Client:
-    def __init__(self, requests=""):
-        self.socket = socket.create_connection(("127.0.0.1", PORT), timeout=60)
-        self.lines = self.socket.makefile()
-        self.socket.sendall(requests.encode())
-
-    def read(self):
-        return self.lines.readline().rstrip("\n")
-
-    def do(self, *requests):
-        for request in requests:
-            self.socket.sendall(request.encode() + b"\n")
-            reply = self.read()
-            assert reply.startswith("OK"), f"{request} gave {reply}"
-        return reply
-
-    def rows(self, request):
-        return [self.read().split() for _ in range(int(self.do(request).split()[1]))]
-
-    def close(self):
-        self.lines.close()
-        self.socket.close()
-
-
 @contextlib.contextmanager
 def chamber(speed):
     """Runs the server on the same data each time, and gives the engineer's connection."""
-    command = [os.environ["PROGRAM"], "--port", str(PORT), "--speed", str(speed)]
-    server = subprocess.Popen(command, stdout=subprocess.PIPE)
-    try:
-        assert server.stdout.readline().startswith(b"listening"), "the server didn't start"
+    with Server(speed, data="data"):
         yield Client()
-    finally:
-        server.kill()
-        server.wait()
 
 
 def a_client_that_has_quit_does_not_end_a_paused_layer(engineer):
     engineer.do("RESUME")
-    script = Client("WAIT\nEND\n")
+    script = Client()
+    script.write("WAIT\nEND\n")
     time.sleep(0.2)
     script.close()
     time.sleep(1)
@@ -70,18 +39,20 @@ def leave_lines_and_quit():
     for before, behind, half_closes_first, resets in itertools.product(
         ["", "STATUS\n"], LEFT_BEHIND, [False, True], [False, True]
     ):
-        client = Client(before + "WAIT\n" + behind)
-        clients.append(client)
+        client = Client()
+        client.write(before + "WAIT\n" + behind)
+        clients.append((client, resets))
         if before:
             client.read()
         if half_closes_first:
-            client.socket.shutdown(socket.SHUT_WR)
-        if resets:
-            client.socket.setsockopt(socket.SOL_SOCKET, socket.SO_LINGER, struct.pack("ii", 1, 0))
+            client.close_sending_side()
 
     time.sleep(0.2)
-    for client in clients:
-        client.close()
+    for client, resets in clients:
+        if resets:
+            client.reset()
+        else:
+            client.close()
 
 
 def check_untouched(engineer, ending):
@@ -102,9 +73,10 @@ def nothing_that_is_left_behind_runs(engineer, pause):
 
 def a_client_that_stays_has_every_line_run(engineer, queries, half_closes):
     engineer.do("RESUME")
-    client = Client("WAIT\n" + queries + "RECIPE b tio2 550 max\n")
+    client = Client()
+    client.write("WAIT\n" + queries + "RECIPE b tio2 550 max\n")
     if half_closes:
-        client.socket.shutdown(socket.SHUT_WR)
+        client.close_sending_side()
     time.sleep(0.2)
     engineer.do("CLOSE")
 

@@ -1,9 +1,7 @@
 #!/usr/bin/env python3
 # Recipes, a batch and a run in progress carry on from the data folders that earlier versions wrote.
-# The test runner sets PROGRAM and PORT.
-import base64, contextlib, lzma, os, socket, subprocess
-
-PORT = int(os.environ["PORT"])
+import base64, contextlib, lzma, os
+from harness import Client, Server
 
 # This is from before there were steps by thickness or counts of turns. That program was stopped
 # partway through the second layer of the recipe "three".
@@ -95,52 +93,35 @@ BEFORE_SWAP = {
 }
 
 
-def send(request):
-    client.sendall(request.encode() + b"\n")
-    return replies.readline().rstrip("\n")
-
-
-def listing(request):
-    return [replies.readline().rstrip("\n") for _ in range(int(send(request).split()[1]))]
-
-
 @contextlib.contextmanager
 def server_on(folder, files):
-    global client, replies
+    """Runs the server on these files, and gives the engineer's connection."""
     os.mkdir(folder, 0o700)
     for name, packed in files.items():
         with open(f"{folder}/{name}", "wb") as file:
             file.write(lzma.decompress(base64.b64decode(packed)))
 
-    command = [os.environ["PROGRAM"], "--port", str(PORT), "--speed", "1000", "--data", folder]
-    server = subprocess.Popen(command, stdout=subprocess.PIPE)
-    try:
-        assert server.stdout.readline().startswith(b"listening"), "the server didn't start"
-        client = socket.create_connection(("127.0.0.1", PORT), timeout=60)
-        replies = client.makefile()
-        yield
-    finally:
-        server.kill()
-        server.wait()
+    with Server(data=folder):
+        yield Client()
 
 
-with server_on("before-thickness", BEFORE_THICKNESS):
-    assert listing("RECIPES") == ["every", "single", "three"]
-    assert listing("RECIPE every") == ["tio2 450 rise 12.0000", "tio2 450 fall 12.0000", "mgf2 550 hand"]
-    assert listing("LAYERS 1") == ["1 99.940 0.2141 signal mgf2 550 min"]
+with server_on("before-thickness", BEFORE_THICKNESS) as engineer:
+    assert engineer.listing("RECIPES") == ["every", "single", "three"]
+    assert engineer.listing("RECIPE every") == ["tio2 450 rise 12.0000", "tio2 450 fall 12.0000", "mgf2 550 hand"]
+    assert engineer.listing("LAYERS 1") == ["1 99.940 0.2141 signal mgf2 550 min"]
 
-    assert send("WAIT").endswith(" shutter=closed glass=crown layers=3")
-    first, *rest = listing("LAYERS")
+    assert engineer.send("WAIT").endswith(" shutter=closed glass=crown layers=3")
+    first, *rest = engineer.listing("LAYERS")
     assert first == "1 100.061 1.2540 signal mgf2 550 min"
     assert [line.split(" ", 3)[3] for line in rest] == ["signal mgf2 550 max", "signal mgf2 550 min"]
     assert all(99 < float(line.split()[1]) < 100.5 for line in rest), rest
 
-with server_on("before-swap", BEFORE_SWAP):
-    assert listing("LAYERS 1") == ["1 100.055 3.7282 signal mgf2 380 rise 3.7184 for 100.000"]
-    assert send("STATUS").endswith(" glass=crown layers=1 recipe=low done=1/2 run=stuck:unreachable")
+with server_on("before-swap", BEFORE_SWAP) as engineer:
+    assert engineer.listing("LAYERS 1") == ["1 100.055 3.7282 signal mgf2 380 rise 3.7184 for 100.000"]
+    assert engineer.send("STATUS").endswith(" glass=crown layers=1 recipe=low done=1/2 run=stuck:unreachable")
 
-    assert send("SWAP flint") == "OK" and send("RESUME") == "OK"
-    assert send("WAIT").endswith(" glass=crown test=flint layers=2")
-    first, second = listing("LAYERS")
+    assert engineer.send("SWAP flint") == "OK" and engineer.send("RESUME") == "OK"
+    assert engineer.send("WAIT").endswith(" glass=crown test=flint layers=2")
+    first, second = engineer.listing("LAYERS")
     assert first == "1 5.010 6.5055 signal tio2 380 rise 6.4975 for 5.000"
     assert second.endswith(" signal mgf2 550 fall 0.5000 on flint"), second

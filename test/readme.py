@@ -1,24 +1,11 @@
 #!/usr/bin/env python3
-# Runs README.md's `say` and its examples in bash, against the built server. The test runner sets PROGRAM and PORT.
-import contextlib, os, pathlib, re, subprocess, tempfile, textwrap
+# Runs README.md's `say` and its examples in bash, against the built server.
+import pathlib, re, subprocess, textwrap
+from harness import PORT, Server
 
-PORT = os.environ["PORT"]
 README = (pathlib.Path(__file__).parent.parent / "README.md").read_text()
-SAY = textwrap.dedent(re.search(r"^    say\(\) \{(.*\}|(\n.*)+?\n    \})$", README, re.M)[0]).replace("7000", PORT)
+SAY = textwrap.dedent(re.search(r"^    say\(\) \{(.*\}|(\n.*)+?\n    \})$", README, re.M)[0]).replace("7000", str(PORT))
 EXAMPLES = [textwrap.dedent(block) for block in re.findall(r"^    say .*(?:\n    .*)*", README, re.M)]
-
-
-@contextlib.contextmanager
-def fresh_chamber(speed=1000):
-    with tempfile.TemporaryDirectory(dir=".") as data:
-        command = [os.environ["PROGRAM"], "--port", PORT, "--data", data, "--speed", str(speed)]
-        server = subprocess.Popen(command, stdout=subprocess.PIPE)
-        try:
-            assert server.stdout.readline().startswith(b"listening"), "the server didn't start"
-            yield
-        finally:
-            server.kill()
-            server.wait()
 
 
 def bash(script, *arguments):
@@ -33,7 +20,7 @@ def say(*lines):
 
 
 def a_mistyped_recipe_does_not_run_the_old_one():
-    with fresh_chamber():
+    with Server():
         assert say("RECIPE a mgf2 thickness 300")[0]
         succeeded, printed = say("RECIPE a mgf2 thickness 100,", "LOAD crown", "RUN a")
         assert not succeeded and len(printed) == 1 and printed[0].startswith("ERR arguments "), printed
@@ -50,7 +37,7 @@ def nothing_is_sent_after_a_refusal():
         "END": "empty", "LOAD jade": "bad_glass", "TRY LAYERS a silica": "flat", "HELLO": "unknown",
         "a" * 5000: "too_long",
     }
-    with fresh_chamber():
+    with Server():
         assert say("RECIPE a sio2 550 min")[0]
         for before, count in accepted:
             for line, reason in refused.items():
@@ -80,7 +67,7 @@ def the_examples_run_to_their_ends():
     # The vacuum has to be lost before the layer ends, so that example runs at README.md's own speed.
     sessions = [([broadband], 3, 1000), ([by_hand], 1, 100), ([trial, design], 4, 1000), ([mirror], 30, 1000)]
     for examples, layers, speed in sessions:
-        with fresh_chamber(speed):
+        with Server(speed):
             for example in examples:
                 succeeded, printed = bash(example)
                 assert succeeded and not any(line.startswith("ERR") for line in printed), printed

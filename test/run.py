@@ -1,43 +1,14 @@
 #!/usr/bin/env python3
-# Drives the built server over real sockets, at its largest sizes. The test runner sets PROGRAM and PORT.
-import math, os, socket, subprocess, threading, time
+# Drives the built server over real sockets, at its largest sizes.
+import math, threading, time
+from harness import Client, Server
 
-PORT = int(os.environ["PORT"])
 GLASSES = {"silica": (1.448, 0.0035), "crown": (1.5046, 0.0042), "flint": (1.689, 0.0134)}
 MATERIALS = {
     "mgf2": (1.370, 0.0027), "sio2": (1.448, 0.0035), "al2o3": (1.612, 0.0055), "zro2": (2.0, 0.016),
     "tio2": (2.2, 0.045),
 }
 CAUCHY = GLASSES | MATERIALS
-
-
-def start_server():
-    command = [os.environ["PROGRAM"], "--port", str(PORT), "--speed", "1000"]
-    process = subprocess.Popen(command, stdout=subprocess.PIPE)
-    assert process.stdout.readline().startswith(b"listening"), "the server didn't start"
-    return process
-
-
-class Client:
-    def __init__(self):
-        self.socket = socket.create_connection(("127.0.0.1", PORT), timeout=120)
-        self.lines = self.socket.makefile()
-
-    def read(self):
-        return self.lines.readline().rstrip("\n")
-
-    def send(self, request):
-        self.socket.sendall(request.encode() + b"\n")
-        return self.read()
-
-    def do(self, *requests):
-        for request in requests:
-            reply = self.send(request)
-            assert reply.startswith("OK"), f"{request[:40]} gave {reply}"
-        return reply
-
-    def rows(self, request):
-        return [self.read().split() for _ in range(int(self.do(request).split()[1]))]
 
 
 def reflectance(glass, layers, wavelength):
@@ -58,8 +29,7 @@ def check_curve(curve, glass, layers):
         assert abs(float(percent) - reflectance(glass, layers, int(wavelength))) < 0.0001, wavelength
 
 
-def longest_recipe_survives_a_kill():
-    global server
+def longest_recipe_survives_a_kill(server):
     # Half waves don't add up to a mirror, so the signal stays strong to the last layer.
     steps = ["tio2 400 max", "tio2 400 min"] * 15 + ["mgf2 400 min", "mgf2 400 max"] * 35
     engineer = Client()
@@ -70,18 +40,17 @@ def longest_recipe_survives_a_kill():
         before = engineer.rows("LAYERS")
 
     server.kill()
-    server.wait()
-    server = start_server()
+    server.start()
 
     watchers = [Client() for _ in range(100)]
     for watcher in watchers:
-        watcher.socket.sendall(b"WATCH\n")
+        watcher.write("WATCH\n")
 
     # A client that has nothing more to say still gets its reply.
-    for request in [b"WAIT\n", b"WATCH\n"]:
+    for request in ["WAIT\n", "WATCH\n"]:
         watchers.append(Client())
-        watchers[-1].socket.sendall(request)
-        watchers[-1].socket.shutdown(socket.SHUT_WR)
+        watchers[-1].write(request)
+        watchers[-1].close_sending_side()
 
     for watcher in reversed(watchers):
         assert next(line for line in watcher.lines if line[0] != "*").startswith("OK valve=venting")
@@ -135,7 +104,7 @@ def longest_trials_hold_nobody_up():
 
     began, triers = time.monotonic(), [Client() for _ in range(8)]
     for trier, name in zip(triers, list(longest) * 4):
-        trier.socket.sendall(f"TRY LAYERS {name} crown\n".encode())
+        trier.write(f"TRY LAYERS {name} crown\n")
 
     engineer.do("STATUS", "SEAL")
     assert time.monotonic() - began < 1
@@ -157,7 +126,7 @@ def flood_of_trials(count):
 
     began = time.monotonic()
     for trier in triers:
-        trier.socket.sendall(b"TRY LAYERS t crown\n")
+        trier.write("TRY LAYERS t crown\n")
 
     engineer.do("STATUS")
     assert time.monotonic() - began < 1
@@ -209,9 +178,8 @@ def tables_fill_up():
     assert engineer.do("DELETE BATCH 2", "UNLOAD") == "OK 41 batch=10001"
 
 
-server = start_server()
-try:
-    longest_recipe_survives_a_kill()
+with Server() as server:
+    longest_recipe_survives_a_kill(server)
     for glass in GLASSES:
         curve_covers_every_material_and_an_unfinished_layer(glass)
     every_layer_can_have_a_fresh_test_glass()
@@ -219,7 +187,4 @@ try:
     assert flood_of_trials(50) < 5
     flood_of_trials(200)
     tables_fill_up()
-    server.terminate()
-    assert server.wait(10) == 0, "the server didn't stop cleanly"
-finally:
-    server.kill()
+    server.stop_cleanly()
