@@ -1,5 +1,6 @@
 #!/usr/bin/env python3
-# Drives the built server over real sockets, at its largest sizes.
+# Drives the built server over real sockets, at its largest sizes, and checks its curves against a
+# textbook formula. Each check has a fresh chamber.
 import math, threading, time
 from harness import Client, Server
 
@@ -116,7 +117,6 @@ def longest_trials_hold_nobody_up():
         check_curve(engineer.rows(f"TRY CURVE {name} crown"), "crown", layers)
 
     assert all(abs(float(layer[1]) - 1000) <= 0.2 for layer in layers)
-    engineer.do(*(f"DELETE RECIPE {name}" for name in longest), "VENT", "WAIT")
 
 
 def flood_of_trials(count):
@@ -137,15 +137,13 @@ def flood_of_trials(count):
     for trier in triers:
         assert trier.read() == "OK 100" and [trier.read() for _ in range(100)][-1].startswith("100 ")
 
-    seconds = time.monotonic() - began
-    engineer.do("DELETE RECIPE t")
-    return seconds
+    return time.monotonic() - began
 
 
 def tables_fill_up():
     steps = ", ".join(["al2o3 780 rise 100.0000 after 20"] * 100)
     save = lambda names: Client().do(*(f"RECIPE {name:032} {steps}" for name in names))
-    savers = [threading.Thread(target=save, args=[range(first, 999, 20)]) for first in range(20)]
+    savers = [threading.Thread(target=save, args=[range(first, 1000, 20)]) for first in range(20)]
     for saver in savers:
         saver.start()
     for saver in savers:
@@ -180,11 +178,17 @@ def tables_fill_up():
 
 with Server() as server:
     longest_recipe_survives_a_kill(server)
-    for glass in GLASSES:
+for glass in GLASSES:
+    with Server():
         curve_covers_every_material_and_an_unfinished_layer(glass)
+with Server():
     every_layer_can_have_a_fresh_test_glass()
+with Server():
     longest_trials_hold_nobody_up()
+with Server():
     assert flood_of_trials(50) < 5
+with Server():
     flood_of_trials(200)
+with Server() as server:
     tables_fill_up()
     server.stop_cleanly()
