@@ -3,18 +3,17 @@
 import cores
 import error
 import net
-import tasks
 import server/listener
 import server/rules
 import server/saved_state
+import ./backlog { Backlog }
 import ./commands
 import ./protocol { TrialRequest }
 import ./refusal { Refusal }
 import ./replies
 import ./state { database }
 
-const max_line_size = 4_096    // The longest recipe fits.
-const max_reset_delay = 250ms  // On the loopback address, a reset usually comes at once.
+const max_line_size = 4_096  // The longest recipe fits.
 
 pub const options: listener.Options = listener.Options {
   idle_timeout: 1h,
@@ -22,59 +21,40 @@ pub const options: listener.Options = listener.Options {
   shutdown_timeout: 4s,
 }
 
+type Reply =
+  | ordinary(Text)
+  | to_wait(Text)
+  | last(Text)  // The connection closes after it.
+
 pub fn handle_connection(edit connection: listener.Connection) {
-  // When the latest WAIT ended, for as long as there are lines that were left behind it.
-  var wait_ended: MonotonicTime? = none
+  var backlog = Backlog.empty
   loop {
     connection.mark_idle()  // A shutdown doesn't wait for a connection that is between requests.
     line = connection.read_line(max_line_size)
     if line.trim().is_empty() { continue }
 
-    reply = respond(edit connection, line, edit wait_ended) catch e {
+    reply = respond(edit connection, line, backlog) catch e {
       match e {
         // The client may be speaking another protocol, so its later lines mustn't run as commands.
-        Refusal(:unknown) => return connection.send("{replies.refused(:unknown)}\n")
-        Refusal(reason) => replies.refused(reason)
+        Refusal(:unknown) => :last(replies.refused(:unknown))
+        Refusal(reason) => :ordinary(replies.refused(reason))
         listener.EndReason(reason) => fail reason
         error.Error(failure) => {
           Log.line("can't save a command: {failure}")
-          return connection.send("ERR down the command may not have been saved\n")
+          :last("ERR down the command may not have been saved")
         }
       }
     }
 
-    text = reply else return connection.send("OK\n")
-    if connection.buffered_size() == 0 and Net.peek(connection.socket) is :quiet {
-      wait_ended = none
+    match reply {
+      :ordinary(text) => backlog.answer(edit connection, text)
+      :to_wait(text) => backlog.answer_wait(edit connection, text)
+      :last(text) => return connection.send("{text}\n")
     }
-
-    connection.send("{text}\n")
   }
 }
 
-// Fails if the client has quit. That looks like closing its sending side until it's sent a reply,
-// which its system answers with a reset in place of an acknowledgment. An acknowledgment can be
-// slow to come, so one deadline serves for all of the lines behind a WAIT.
-fn check_client(edit connection: listener.Connection, deadline: MonotonicTime) {
-  connection.flush()
-  loop {
-    is_acknowledged = Net.unacked_bytes(connection.socket) == 0
-    match Net.peek(connection.socket) {
-      :broken => fail listener.EndReason.aborted
-      :quiet => return  // It hasn't closed anything.
-      :has_input => if is_acknowledged or Clock.monotonic() >= deadline { return }
-    }
-
-    if tasks.sleep(1ms) is not :woke { fail listener.EndReason.draining }
-  }
-}
-
-// Returns none if the client has finished.
-fn respond(
-  edit connection: listener.Connection,
-  line: [u8],
-  edit wait_ended: MonotonicTime?,
-) -> Text? {
+fn respond(edit connection: listener.Connection, line: [u8], backlog: Backlog) -> Reply {
   // Only the command that the line spells is carried out.
   claim before commands.run(_, command) {
     any protocol.parse(parsed) returned spelled { parsed == line and spelled == :command(command) }
@@ -83,22 +63,16 @@ fn respond(
   request = protocol.parse(line)
 
   // The other requests do nothing but reply, which a client that has quit never sees.
-  if request is :command(_) | :trial(_) and wait_ended is some(time) {
-    check_client(edit connection, time + max_reset_delay)
-  }
+  if request is :command(_) | :trial(_) { backlog.check_client(edit connection) }
 
   match request {
-    :query(query) => commands.answer(database.state(), query)
-    :trial(trial) => try_recipe(edit connection, trial)
+    :query(query) => :ordinary(commands.answer(database.state(), query))
+    :trial(trial) => :ordinary(try_recipe(edit connection, trial))
     :command(command) =>
-      database.change(rules.no_caller(), (state, _) => commands.run(edit state, command))
-    :wait => {
-      status = wait_until_settled(edit connection)
-      wait_ended = Clock.monotonic()
-      status
-    }
-    :watch => watch(edit connection)
-    :quit => none
+      :ordinary(database.change(rules.no_caller(), (state, _) => commands.run(edit state, command)))
+    :wait => :to_wait(wait_until_settled(edit connection))
+    :watch => :ordinary(watch(edit connection))
+    :quit => :last("OK")
   }
 }
 
