@@ -28,6 +28,10 @@ pub data Unfinished {
   fresh_glass: Glass? = none,
 }
 
+// Claims spell a film out instead of calling these, so that a slip here is caught.
+fn Layer.film(self) -> Film { Film { material: @step.material, thickness: @thickness } }
+fn Unfinished.film(self) -> Film { Film { material: @step.material, thickness: @thickness } }
+
 pub type Coating {
   pub readonly glass: Glass,
   pub readonly layers: List<Layer> = [],  // The first is on the glass.
@@ -78,16 +82,11 @@ pub fn Coating.stack(self) -> Stack {
   }
 
   var films = films_of(@layers)
-  if @unfinished is some(top) {
-    films.push(Film { material: top.step.material, thickness: top.thickness })
-  }
-
+  if @unfinished is some(top) { films.push(top.film()) }
   Stack { glass: @glass, films }
 }
 
-fn films_of(layers: [Layer]) -> List<Film> {
-  layers.map(layer => Film { material: layer.step.material, thickness: layer.thickness })
-}
+fn films_of(layers: [Layer]) -> List<Film> { layers.map(layer => layer.film()) }
 
 // ## The test glass
 
@@ -212,19 +211,11 @@ pub fn Coating.grow(edit self, gain: Gain) {
     @has_grown_from(old self)
   }
 
-  edit top = @unfinished else panic("a layer has begun")
-  top.thickness = min(top.thickness + gain, max_thickness)
-  @take_reading()
-}
-
-fn Coating.take_reading(edit self) {
   var stack = @beneath()
   edit top = @unfinished else panic("a layer has begun")
-  stack.films.push(Film { material: top.step.material, thickness: top.thickness })
-  signal = stack.reflectance(top.step.wavelength)
-  is_due = top.monitor.is_due(top.step, signal)
-  top.monitor.record(signal)
-  if is_due { @finish(:signal) } else if top.thickness == max_thickness { @finish(:limit) }
+  top.thickness = min(top.thickness + gain, max_thickness)
+  stack.films.push(top.film())
+  @take_reading(stack.reflectance(top.step.wavelength))
 }
 
 // Does what `grow` would at exactly the usual rate, until the layer ends. This is for trials, which
@@ -237,21 +228,20 @@ pub fn Coating.grow_to_end(edit self) {
     and @layers.last() is some(layer)
     and @has_added(old @layers, was.step, layer.thickness)
 
-  beneath = @beneath()
-  edit top = @unfinished else panic("a layer has begun")
-  trace = beneath.trace(top.step.material, top.step.wavelength)
-  (gain, turning_points) = (top.step.material.usual_gain(), trace.turning_points(max_thickness))
+  step = @unfinished?.step else panic("a layer has begun")
+  trace = @beneath().trace(step.material, step.wavelength)
+  (gain, turning_points) = (step.material.usual_gain(), trace.turning_points(max_thickness))
 
   // While the signal moves one way, a reading that shows nothing means that those before it would
   // have shown nothing either. So this takes many ticks at once, and fewer as an event gets near.
   var ticks = 1
   loop {
-    invariant ticks >= 1 and old @unfinished is some(was) and top.thickness >= was.thickness
+    invariant ticks >= 1 and @layers == old @layers and @unfinished?.step == step
 
+    edit top = @unfinished else panic("the layer hasn't ended")
     thickness = min(top.thickness + ticks * gain, max_thickness)
     signal = trace.at(thickness)
-    is_due = top.monitor.is_due(top.step, signal)
-    is_eventful = is_due
+    is_eventful = top.monitor.is_due(step, signal)
       or top.monitor.turn_at(signal) is not none
       or turning_points.any(point => top.thickness <= point <= thickness)
     if ticks > 1 and is_eventful {
@@ -260,11 +250,19 @@ pub fn Coating.grow_to_end(edit self) {
     }
 
     top.thickness = thickness
-    top.monitor.record(signal)
-    if is_due { return @finish(:signal) }
-    if thickness == max_thickness { return @finish(:limit) }
+    @take_reading(signal)
+    if @unfinished is none { return }
     ticks *= 2
   }
+}
+
+// Records the signal at the layer's new thickness, and ends the layer if that meets its cutoff, or
+// else if the layer is at the limit.
+fn Coating.take_reading(edit self, signal: Reflectance) {
+  edit top = @unfinished else panic("a layer has begun")
+  is_due = top.monitor.is_due(top.step, signal)
+  top.monitor.record(signal)
+  if is_due { @finish(:signal) } else if top.thickness == max_thickness { @finish(:limit) }
 }
 
 // How thick the last of these layers would come out at the usual rate, were the one beneath it
