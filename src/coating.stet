@@ -50,6 +50,13 @@ pub Coating is store.Row
 
 pub fn Coating.new(glass: Glass) -> Coating { Coating { glass } }
 
+// Lenses that a trial imagines, with these layers already on them.
+pub fn Coating.with_layers(glass: Glass, take layers: List<Layer>) -> Coating {
+  require layers.size <= max_layers
+
+  Coating { glass, layers }
+}
+
 // Whether this could have come from `earlier` by depositing more. Only rules use it.
 pub fn Coating.builds_on(self, earlier: Coating) -> Bool {
   count = earlier.layers.size
@@ -263,21 +270,6 @@ fn Coating.take_reading(edit self, signal: Reflectance) {
   is_due = top.monitor.is_due(top.step, signal)
   top.monitor.record(signal)
   if is_due { @finish(:signal) } else if top.thickness == max_thickness { @finish(:limit) }
-}
-
-// How thick the last of these layers would come out at the usual rate, were the one beneath it
-// thicker by `error`. Returns none if its step would then be refused. This is for trials too.
-pub fn thickness_with_error(glass: Glass, layers: [Layer], error: Nanometers) -> Thickness? {
-  require 2 <= layers.size <= max_layers
-
-  at = layers.size - 1
-  var beneath: List<Layer> = copy layers[..at]
-  beneath[at - 1].thickness = (beneath[at - 1].thickness + error).clamp(0, max_thickness)
-
-  var coating = Coating { glass, layers: beneath, next_glass: layers[at].fresh_glass }
-  coating.begin_layer(:by_signal(layers[at].step)) catch _ { return none }
-  coating.grow_to_end()
-  coating.layers[at].thickness
 }
 
 pub fn Coating.end_layer(edit self) {

@@ -4,7 +4,7 @@ import ./coating { Coating, Layer }
 import ./materials { Glass }
 import ./recipes { Recipe, max_layers }
 import ./refusal { Refusal }
-import ./units { Nanometers }
+import ./units { Nanometers, Thickness, max_thickness }
 
 // A step is marginal if this error in the layer beneath would change its own by more than this.
 const error_beneath: Nanometers = 0.2
@@ -61,7 +61,8 @@ pub fn Trial.outcome(self) -> Coating {
     lenses.begin_layer(instruction) catch reason { fail Obstacle { step_number: at + 1, reason } }
     lenses.grow_to_end()
 
-    // A run starts from the very layers that the trial does, and picks a step by thickness afresh.
+    // Two kinds of step are never marginal. The recipe's first step lies on the very same layers in
+    // a run as it does here. A step by thickness is picked afresh for whatever lies beneath it.
     if at > 0 and instruction is :by_signal(_) and is_marginal(lenses.glass, lenses.layers) {
       fail Obstacle { step_number: at + 1, reason: :marginal }
     }
@@ -76,9 +77,25 @@ fn is_marginal(glass: Glass, layers: [Layer]) -> Bool {
 
   tried = layers[layers.size - 1].thickness
   for error in [error_beneath, -error_beneath] {
-    thickness = coating.thickness_with_error(glass, layers, error) else return true
+    thickness = thickness_with_error(glass, layers, error) else return true
     if (thickness - tried).abs() > max_difference { return true }
   }
 
   false
+}
+
+// How thick the last of these layers would come out at the usual rate, were the one beneath it
+// thicker by `error`. Returns none if its step would then be refused.
+fn thickness_with_error(glass: Glass, layers: [Layer], error: Nanometers) -> Thickness? {
+  require 2 <= layers.size <= max_layers
+
+  at = layers.size - 1
+  var beneath: List<Layer> = copy layers[..at]
+  beneath[at - 1].thickness = (beneath[at - 1].thickness + error).clamp(0, max_thickness)
+
+  var lenses = Coating.with_layers(glass, beneath)
+  if layers[at].fresh_glass is some(fresh) { lenses.swap(fresh) }
+  lenses.begin_layer(:by_signal(layers[at].step)) catch _ { return none }
+  lenses.grow_to_end()
+  lenses.layers[at].thickness
 }
