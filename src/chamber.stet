@@ -136,24 +136,6 @@ pub fn Chamber.resume_layer(edit self) {
   @shutter = :open
 }
 
-pub spec fn Chamber.can_begin(self, material: Material) -> Bool {
-  coating = @coating else return false
-  coating.unfinished is none and coating.layers.size < 100 and @is_ready_for(material)
-}
-
-pub spec fn Chamber.can_resume(self) -> Bool {
-  @coating?.unfinished is some(top) and @is_ready_for(top.step.material)
-}
-
-// This spells out what the vessel's own tests mean, so that a slip in one of them is caught.
-spec fn Chamber.is_ready_for(self, material: Material) -> Bool {
-  source = @vessel.sources[Int(material)]
-  @vessel.pressure <= 0.005
-    and @vessel.valve is not :venting
-    and source.is_on
-    and source.temperature == material.working_temperature
-}
-
 fn Chamber.check_ready(self, material: Material) {
   if not @vessel.has_good_vacuum() { fail Refusal.vacuum }
   if not @vessel.is_evaporating(material) { fail Refusal.cold }
@@ -213,4 +195,24 @@ pub fn Chamber.tick(edit self, jolt: Jolt) {
   top = coating.unfinished else panic("a shutter opens only for a layer")
   coating.grow(gain_at(top.step.material, @drift))
   if coating.unfinished is none { @shutter = :closed }
+}
+
+// ## Terms for claims
+
+pub spec fn Chamber.can_begin(self, material: Material) -> Bool {
+  coating = @coating else return false
+  coating.unfinished is none and coating.layers.size < 100 and @is_ready_for(material)
+}
+
+pub spec fn Chamber.can_resume(self) -> Bool {
+  @coating?.unfinished is some(top) and @is_ready_for(top.step.material)
+}
+
+// This spells out what the vessel's own tests mean, so that a slip in one of them is caught.
+spec fn Chamber.is_ready_for(self, material: Material) -> Bool {
+  source = @vessel.sources[Int(material)]
+  @vessel.pressure <= 0.005
+    and @vessel.valve is not :venting
+    and source.is_on
+    and source.temperature == material.working_temperature
 }

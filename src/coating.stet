@@ -57,7 +57,8 @@ pub fn Coating.with_layers(glass: Glass, take layers: List<Layer>) -> Coating {
   Coating { glass, layers }
 }
 
-// Whether this could have come from `earlier` by depositing more. Only rules use it.
+// Whether this could have come from `earlier` by depositing more. Claims use it, but it's an
+// ordinary function because `State.rules` also runs it at every save.
 pub fn Coating.builds_on(self, earlier: Coating) -> Bool {
   count = earlier.layers.size
   if @glass != earlier.glass or @layers.size < count { return false }
@@ -388,14 +389,14 @@ spec fn Coating.may_read(self, thickness: Thickness, signal: Reflectance) -> Boo
   (material.may_gain(gain) or is_last_sliver) and @signal_at(thickness) == signal
 }
 
-fn Coating.signal_at(self, thickness: Thickness) -> Reflectance? {
+spec fn Coating.signal_at(self, thickness: Thickness) -> Reflectance? {
   top = try @unfinished
   var stack = @beneath()
   stack.films.push(Film { material: top.step.material, thickness })
   stack.reflectance(top.step.wavelength)
 }
 
-fn Coating.signal_beneath(self) -> Reflectance? {
+spec fn Coating.signal_beneath(self) -> Reflectance? {
   top = try @unfinished
   @beneath().reflectance(top.step.wavelength)
 }

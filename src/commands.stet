@@ -123,23 +123,30 @@ pub fn answer_trial(trial: Trial, report: Report) -> Text {
   }
 }
 
+// ## Terms for claims
+
 spec fn asked_for(state: State, batch: BatchId?) -> Coating? {
   if batch is some(id) { state.batches.row(id) } else { state.controller.chamber.coating }
 }
 
-// Only claims use this.
-fn controller_after(state: State, command: Command) -> Controller? {
+// The controller once the command has called its one method, or none if that's refused.
+spec fn controller_after(state: State, command: Command) -> Controller? {
   var controller = copy state.controller
-  {
-    match command {
-      :operate(control) => controller.operate(control)
-      :run(name) => controller.start(name, state.recipe(name))
-      :abort => controller.abort()
-      :unload => _ = controller.unload()
-      :save_recipe(_, _) | :delete_recipe(_) | :delete_batch(_) => {}
+  match command {
+    :operate(control) => {
+      controller.operate(control) catch _ { return none }
     }
-  } catch _ {
-    return none
+    :run(name) => {
+      recipe = state.recipe(name) catch _ { return none }
+      controller.start(name, recipe) catch _ { return none }
+    }
+    :abort => {
+      controller.abort() catch _ { return none }
+    }
+    :unload => {
+      _lenses = controller.unload() catch _ { return none }
+    }
+    :save_recipe(_, _) | :delete_recipe(_) | :delete_batch(_) => {}
   }
 
   controller

@@ -68,19 +68,6 @@ pub type Controller { pub readonly chamber: Chamber = Chamber(), pub readonly ru
 
 pub Controller is store.Row
 
-// Only claims use this.
-fn Run.is_followed_by(self, coating: Coating) -> Bool {
-  done = coating.layers.size - @layers_before
-  0 <= done <= @recipe.steps.size
-    and (every at in 0..done {
-      coating.layers[@layers_before + at].step.carries_out(@recipe.steps[at])
-    })
-    and match coating.unfinished {
-      some(top) => @recipe.steps.get(done) is some(next) and top.step.carries_out(next)
-      none => true
-    }
-}
-
 pub fn Controller.new() -> Controller { Controller {} }
 
 pub fn Controller.is_running(self) -> Bool {
@@ -433,6 +420,22 @@ fn cool_all_but(edit chamber: Chamber, kept: Material?) {
   for material in Material.all {
     if kept != material { chamber.cool(material) }
   }
+}
+
+// ## Terms for claims
+
+// Whether the layers that have been begun since this run started are its first steps, in order.
+// Saved data is also tested against this when it's opened, as it is against any claim on a type.
+spec fn Run.is_followed_by(self, coating: Coating) -> Bool {
+  done = coating.layers.size - @layers_before
+  0 <= done <= @recipe.steps.size
+    and (every at in 0..done {
+      coating.layers[@layers_before + at].step.carries_out(@recipe.steps[at])
+    })
+    and match coating.unfinished {
+      some(top) => @recipe.steps.get(done) is some(next) and top.step.carries_out(next)
+      none => true
+    }
 }
 
 // How far a run is from its end, with what matters most first. No part is ever negative, so this

@@ -24,11 +24,6 @@ pub table Material | working_temperature: Celsius | rate: Rate | index: Cauchy {
   tio2             | 1_900                        | 0.25       | Cauchy { a: 2.200, b: 0.0450 }
 }
 
-// Whether growing this much in a tenth of a second is within a quarter of the usual rate.
-pub spec fn Material.may_gain(self, gain: Nanometers) -> Bool {
-  3 * @rate <= 4 * (10 * gain) <= 5 * @rate
-}
-
 pub fn Material.usual_gain(self) -> Gain {
   claim 10 * result == @rate
 
@@ -47,4 +42,11 @@ pub table Glass | index: Cauchy {
   silica        | Cauchy { a: 1.448, b: 0.0035 }
   crown         | Cauchy { a: 1.5046, b: 0.0042 }
   flint         | Cauchy { a: 1.689, b: 0.0134 }
+}
+
+// ## Terms for claims
+
+// Whether growing this much in a tenth of a second is within a quarter of the usual rate.
+pub spec fn Material.may_gain(self, gain: Nanometers) -> Bool {
+  3 * @rate <= 4 * (10 * gain) <= 5 * @rate
 }

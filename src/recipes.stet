@@ -39,14 +39,6 @@ pub fn Instruction.material(self) -> Material {
   }
 }
 
-// Whether a layer with this step is the one that was asked for. Only claims use this.
-pub fn Step.carries_out(self, instruction: Instruction) -> Bool {
-  match instruction {
-    :by_signal(step) => self == step
-    :by_thickness(material, target) => @material == material and @target == target
-  }
-}
-
 pub type RecipeName = Text where is_name(it)
 
 // The first step's layer goes on the glass.
@@ -65,4 +57,14 @@ pub RecipeV1 is store.Row
 
 fn is_name(text: Str) -> Bool {
   1 <= text.size <= 32 and text.bytes.all(c => c is 'a'..='z' | '0'..='9' | '-')
+}
+
+// ## Terms for claims
+
+// Whether a layer with this step is the one that was asked for.
+pub spec fn Step.carries_out(self, instruction: Instruction) -> Bool {
+  match instruction {
+    :by_signal(step) => self == step
+    :by_thickness(material, target) => @material == material and @target == target
+  }
 }

@@ -98,11 +98,6 @@ pub fn curve(coating: Coating) -> List<Text> {
   lines
 }
 
-// Only claims use this.
-fn curve_line(coating: Coating, wavelength: Wavelength) -> Text {
-  "{wavelength} {coating.stack().reflectance(wavelength)}"
-}
-
 pub fn recipe(saved: Recipe) -> List<Text> { saved.steps.map(step => instruction_text(step)) }
 
 fn instruction_text(instruction: Instruction) -> Text {
@@ -132,4 +127,10 @@ fn step_text(step: Step) -> Text {
   if step.after > 0 { text.add(" after {step.after}") }
   if step.target is some(target) { text.add(" for {target}") }
   text
+}
+
+// ## Terms for claims
+
+spec fn curve_line(coating: Coating, wavelength: Wavelength) -> Text {
+  "{wavelength} {coating.stack().reflectance(wavelength)}"
 }

@@ -68,12 +68,6 @@ pub fn Vessel.is_evaporating(self, material: Material) -> Bool {
 
 fn Source.is_hot(self) -> Bool { @is_on or @temperature > safe_temperature }
 
-// Whether the pressure and every temperature are the same in both.
-pub spec fn Vessel.reads_as(self, other: Vessel) -> Bool {
-  @pressure == other.pressure
-    and every at in 0..material_count { @sources[at].temperature == other.sources[at].temperature }
-}
-
 // Whether the pressure and every source have got to where they were told to go.
 pub fn Vessel.is_settled(self) -> Bool {
   has_pressure = match @valve {
@@ -126,4 +120,12 @@ fn next_pressure(valve: Valve, pressure: Pressure) -> Pressure {
     :sealed => max(pressure, min(pressure + outgassing_per_tick, rough_vacuum))
     :venting => min(pressure + venting_per_tick, atmosphere)
   }
+}
+
+// ## Terms for claims
+
+// Whether the pressure and every temperature are the same in both.
+pub spec fn Vessel.reads_as(self, other: Vessel) -> Bool {
+  @pressure == other.pressure
+    and every at in 0..material_count { @sources[at].temperature == other.sources[at].temperature }
 }
