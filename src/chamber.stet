@@ -163,14 +163,7 @@ pub fn Chamber.tick(edit self, jolt: Jolt) {
     (@shutter is :open) == (@vessel.pressure <= 0.005 and @coating?.unfinished is not none)
   }
 
-  // Meanwhile the layer grows, a little at a time.
-  claim if @shutter is :open {
-    old @coating?.unfinished is some(was)
-      and @coating?.unfinished is some(top)
-      and was.thickness < top.thickness <= was.thickness + 0.1
-  }
-
-  // **Rate.** It gains just what the chamber then reports.
+  // **Rate.** Meanwhile the layer gains just what the chamber then reports.
   claim if @shutter is :open {
     old @coating?.unfinished is some(was)
       and @coating?.unfinished is some(top)

@@ -155,10 +155,6 @@ pub fn Coating.begin_layer(edit self, instruction: Instruction) {
 
   // The monitor starts afresh, from the reflection of the layers beneath.
   claim if succeeds { @has_just_begun() }
-  claim if succeeds {
-    @unfinished is some(top)
-      and top.monitor == Monitor((old self).beneath().reflectance(top.step.wavelength))
-  }
 
   if @unfinished is not none { fail Refusal.unfinished }
   if @layers.size >= max_layers { fail Refusal.too_many_layers }
