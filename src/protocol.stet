@@ -32,53 +32,71 @@ pub type Command =
 pub fn parse(line: [u8]) -> Request {
   text = (line.utf8() else fail Refusal.unknown).lower_ascii()
   words = text.words().list()
-  match words[..] {
-    ["status"] => :query(:status)
-    ["wait"] => :wait
-    ["watch"] => :watch
-    ["quit"] => :quit
-    ["pump"] => by_hand(:set_valve(:pumping))
-    ["seal"] => by_hand(:set_valve(:sealed))
-    ["vent"] => by_hand(:set_valve(:venting))
-    ["heat", material] => by_hand(:heat(parse_material(material)))
-    ["cool", material] => by_hand(:cool(parse_material(material)))
-    ["load", glass] => by_hand(:load(parse_glass(glass)))
-    ["swap", glass] => by_hand(:swap(parse_glass(glass)))
-    ["unload"] => :command(:unload)
-    ["open", ..] => by_hand(:open(parse_instruction(words[1..])))
-    ["close"] => by_hand(:close)
-    ["resume"] => by_hand(:resume)
-    ["end"] => by_hand(:end)
-    ["run", name] => :command(:run(parse_name(name)))
-    ["abort"] => :command(:abort)
-    ["layers"] => :query(:layers(none))
-    ["layers", batch] => :query(:layers(parse_batch(batch)))
-    ["curve"] => :query(:curve(none))
-    ["curve", batch] => :query(:curve(parse_batch(batch)))
-    ["try", report, name] => :trial(parse_trial(report, name, none))
-    ["try", report, name, glass] => :trial(parse_trial(report, name, glass))
-    ["batches"] => :query(:batches)
-    ["recipes"] => :query(:recipes)
-    ["recipe", name] => :query(:recipe(parse_name(name)))
-    ["recipe", name, ..] => :command(:save_recipe(parse_name(name), parse_recipe(words[2..])))
-    ["delete", "recipe", name] => :command(:delete_recipe(parse_name(name)))
-    ["delete", "batch", batch] => :command(:delete_batch(parse_batch(batch)))
-    [word, ..] if is_command(word) => fail Refusal.arguments
+  [command, ..] = words[..] else fail Refusal.unknown
+  arguments = words[1..]
+
+  // An unknown command closes the connection, so only the first word may decide that.
+  match command {
+    "status" => no_arguments(arguments, :query(:status))
+    "wait" => no_arguments(arguments, :wait)
+    "watch" => no_arguments(arguments, :watch)
+    "quit" => no_arguments(arguments, :quit)
+    "pump" => no_arguments(arguments, by_hand(:set_valve(:pumping)))
+    "seal" => no_arguments(arguments, by_hand(:set_valve(:sealed)))
+    "vent" => no_arguments(arguments, by_hand(:set_valve(:venting)))
+    "heat" => by_hand(:heat(parse_material(one_argument(arguments))))
+    "cool" => by_hand(:cool(parse_material(one_argument(arguments))))
+    "load" => by_hand(:load(parse_glass(one_argument(arguments))))
+    "swap" => by_hand(:swap(parse_glass(one_argument(arguments))))
+    "unload" => no_arguments(arguments, :command(:unload))
+    "open" => by_hand(:open(parse_instruction(arguments)))
+    "close" => no_arguments(arguments, by_hand(:close))
+    "resume" => no_arguments(arguments, by_hand(:resume))
+    "end" => no_arguments(arguments, by_hand(:end))
+    "run" => :command(:run(parse_name(one_argument(arguments))))
+    "abort" => no_arguments(arguments, :command(:abort))
+    "layers" => :query(:layers(parse_optional_batch(arguments)))
+    "curve" => :query(:curve(parse_optional_batch(arguments)))
+    "try" => match arguments {
+      [report, name] => :trial(parse_trial(report, name, none))
+      [report, name, glass] => :trial(parse_trial(report, name, glass))
+      else => fail Refusal.arguments
+    }
+    "batches" => no_arguments(arguments, :query(:batches))
+    "recipes" => no_arguments(arguments, :query(:recipes))
+    "recipe" => match arguments {
+      [] => fail Refusal.arguments
+      [name] => :query(:recipe(parse_name(name)))
+      [name, ..] => :command(:save_recipe(parse_name(name), parse_recipe(arguments[1..])))
+    }
+    "delete" => match arguments {
+      ["recipe", name] => :command(:delete_recipe(parse_name(name)))
+      ["batch", batch] => :command(:delete_batch(parse_batch(batch)))
+      else => fail Refusal.arguments
+    }
     else => fail Refusal.unknown
   }
 }
 
 fn by_hand(control: Control) -> Request { :command(:operate(control)) }
 
-fn is_command(word: Str) -> Bool {
-  word is "status" | "wait" | "watch" | "quit" | "pump" | "seal" | "vent" | "heat" | "cool" | "load"
-    | "unload" | "curve" | "batches" | "open" | "close" | "resume" | "end" | "run" | "abort"
-    | "layers" | "recipe" | "recipes" | "delete" | "try" | "swap"
+fn no_arguments(arguments: [Str], take request: Request) -> Request {
+  if not arguments.is_empty() { fail Refusal.arguments }
+  request
+}
+
+fn one_argument(arguments: [Str]) -> Str {
+  [argument] = arguments else fail Refusal.arguments
+  argument
 }
 
 fn parse_name(word: Str) -> RecipeName { RecipeName.of(word) else fail Refusal.bad_name }
 
 fn parse_batch(word: Str) -> BatchId { BatchId(word.parse_digits(10) else fail Refusal.bad_batch) }
+
+fn parse_optional_batch(arguments: [Str]) -> BatchId? {
+  if arguments.is_empty() { none } else { parse_batch(one_argument(arguments)) }
+}
 
 fn parse_glass(word: Str) -> Glass { Glass.from_name(word) else fail Refusal.bad_glass }
 
