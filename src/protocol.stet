@@ -128,19 +128,12 @@ fn parse_target(words: [Str]) -> Target {
   Target.of(nanometers) else fail Refusal.bad_thickness
 }
 
+// A step with several mistakes is refused for the first, so its parts are parsed in order.
 fn parse_step(words: [Str]) -> Step {
-  [material, wavelength, ..] = words else fail Refusal.arguments
-  after_at = words.size - 2
-  has_after = after_at > 2 and words[after_at] == "after"
-  step = Step {
-    material: parse_material(material),
-    wavelength: parse_wavelength(wavelength),
-    cutoff: parse_cutoff(words[2..if has_after { after_at } else { words.size }]),
-    after: if has_after { parse_turns(words[after_at + 1]) } else { 0 },
-  }
-
-  if has_after and step.cutoff is :hand { fail Refusal.bad_cutoff }
-  step
+  [first, second, ..] = words else fail Refusal.arguments
+  (material, wavelength) = (parse_material(first), parse_wavelength(second))
+  (cutoff, after) = parse_cutoff(words[2..])
+  Step { material, wavelength, cutoff, after }
 }
 
 fn parse_material(word: Str) -> Material { Material.from_name(word) else fail Refusal.bad_material }
@@ -150,13 +143,30 @@ fn parse_wavelength(word: Str) -> Wavelength {
   Wavelength.of(nanometers) else fail Refusal.bad_wavelength
 }
 
-fn parse_cutoff(words: [Str]) -> Cutoff {
+// Returns the cutoff, and the count of turns that comes before it.
+fn parse_cutoff(words: [Str]) -> (Cutoff, Turns) {
   match words {
-    ["max"] => :max
-    ["min"] => :min
-    ["hand"] => :hand
-    ["rise", level] => :rise(parse_level(level))
-    ["fall", level] => :fall(parse_level(level))
+    ["hand"] => (:hand, 0)
+    [turn] => (parse_turning_point(turn), 0)
+    [turn, "after", count] => (parse_turning_point(turn), parse_turns(count))
+    [direction, level] => (parse_crossing(direction, level), 0)
+    [direction, level, "after", count] => (parse_crossing(direction, level), parse_turns(count))
+    else => fail Refusal.bad_cutoff
+  }
+}
+
+fn parse_turning_point(word: Str) -> Cutoff {
+  match word {
+    "max" => :max
+    "min" => :min
+    else => fail Refusal.bad_cutoff
+  }
+}
+
+fn parse_crossing(direction: Str, level: Str) -> Cutoff {
+  match direction {
+    "rise" => :rise(parse_level(level))
+    "fall" => :fall(parse_level(level))
     else => fail Refusal.bad_cutoff
   }
 }

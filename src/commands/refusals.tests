@@ -29,6 +29,8 @@ test "a malformed line is told what's wrong with it" {
     ("OPEN mgf2 550 max after 1 after 2", "bad_cutoff"),
     ("OPEN mgf2 550 after 1", "bad_cutoff"),
     ("OPEN mgf2 550 rise after 1", "bad_cutoff"),
+    ("OPEN mgf2 550 rise after", "bad_level"),
+    ("OPEN mgf2 550 rise 101 after", "bad_cutoff"),
     ("OPEN mgf2 thickness 4.999", "bad_thickness"),
     ("OPEN mgf2 thickness 1000.001", "bad_thickness"),
     ("OPEN mgf2 thickness 12.3456", "bad_thickness"),
