@@ -119,6 +119,8 @@ pub fn Chamber.begin_layer(edit self, instruction: Instruction) {
 
   claim if fails { self == old self }
 
+  // The layer's own refusals come first, since no pumping or heating would cure them. So it's begun
+  // on a copy, and a chamber that then isn't ready keeps its layers and any fresh test glass.
   var coating = @loaded()
   coating.begin_layer(instruction)
   @check_ready(instruction.material())

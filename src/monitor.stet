@@ -17,7 +17,9 @@ const level_margin: Percent = 0.01
 
 pub type Turn = peak | trough
 
-// What has been read since the layer began.
+// What has been read since the layer began. `lowest` and `highest` show how far the signal came to
+// reach a turn, and needn't start again after one. Nothing absorbs light, so all of a layer's peaks
+// are equally high and its troughs equally low, and the extreme so far stands for the latest turn.
 pub type Monitor {
   pub readonly latest: Reflectance,
   pub readonly lowest: Reflectance,
