@@ -245,10 +245,11 @@ pub fn Coating.grow_to_end(edit self) {
     edit top = @unfinished else panic("the layer hasn't ended")
     thickness = min(top.thickness + ticks * gain, max_thickness)
     signal = trace.at(thickness)
-    is_eventful = top.monitor.is_due(step, signal)
-      or top.monitor.turn_at(signal) is not none
-      or turning_points.any(point => top.thickness <= point <= thickness)
-    if ticks > 1 and is_eventful {
+    may_skip_an_event = ticks > 1
+      and (top.monitor.is_due(step, signal)
+        or top.monitor.turn_at(signal) is not none
+        or turning_points.any(point => top.thickness <= point <= thickness))
+    if may_skip_an_event {
       ticks /= 2
       continue
     }
