@@ -1,7 +1,7 @@
 #!/usr/bin/env python3
-# Runs README.md's `say` and its examples in bash, against the built server.
+# Runs README.md's first session, its `say` and its examples in bash, against the built server.
 import pathlib, re, subprocess, textwrap
-from harness import PORT, Server
+from harness import PORT, Client, Server
 
 README = (pathlib.Path(__file__).parent.parent / "README.md").read_text()
 SAY = textwrap.dedent(re.search(r"^    say\(\) \{(.*\}|(\n.*)+?\n    \})$", README, re.M)[0]).replace("7000", str(PORT))
@@ -17,6 +17,19 @@ def bash(script, *arguments):
 
 def say(*lines):
     return bash('say "$@"', *lines)
+
+
+def the_first_session_goes_as_shown():
+    shown = textwrap.dedent(re.search(r"^    > .*(\n    .*)*", README, re.M)[0])
+    with Server(speed=100):
+        engineer, session = Client(), []
+        for request in re.findall(r"^> (.*)", shown, re.M):
+            reply = engineer.send(request)
+            count = re.match(r"OK (\d+)", reply)
+            session += [f"> {request}", reply] + [engineer.read() for _ in range(int(count[1]) if count else 0)]
+
+    pattern = ".*".join(re.escape(part) for part in shown.split("…"))
+    assert re.fullmatch(pattern, "\n".join(session), re.S), session
 
 
 def a_mistyped_recipe_does_not_run_the_old_one():
@@ -62,7 +75,7 @@ def no_example_goes_on_after_a_say_that_failed():
 
 def the_examples_run_to_their_ends():
     broadband, by_hand, trial, design, mirror = EXAMPLES
-    shown = textwrap.dedent(re.search(r"^    OK 4(\n    .*)*", README, re.M)[0])
+    shown = textwrap.dedent(re.search(r"^    OK 4$(\n    .*)*", README, re.M)[0])
 
     # The vacuum has to be lost before the layer ends, so that example runs at README.md's own speed.
     sessions = [([broadband], 3, 1000), ([by_hand], 1, 100), ([trial, design], 4, 1000), ([mirror], 30, 1000)]
@@ -77,6 +90,7 @@ def the_examples_run_to_their_ends():
             assert say("LAYERS 1")[1][0] == f"OK {layers}"
 
 
+the_first_session_goes_as_shown()
 nothing_is_sent_after_a_refusal()
 no_example_goes_on_after_a_say_that_failed()
 a_mistyped_recipe_does_not_run_the_old_one()
